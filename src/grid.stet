@@ -1,0 +1,67 @@
+// The prices that a test tries, and the search for the list that earns most.
+import json { Json }
+import ./plans { Limits, Price, PriceList }
+import ./sales { cents_earned, count_buyers }
+
+pub type Candidates = List<Price> where 1 <= it.size <= 10, "must have 1 to 10 prices"
+
+// Each plan's prices may come in any order.
+pub data Grid { basic: Candidates, standard: Candidates, premium: Candidates }
+pub Grid is Json
+
+pub spec fn Grid.offers(self, prices: PriceList) -> Bool {
+  @basic.has(prices.basic) and @standard.has(prices.standard) and @premium.has(prices.premium)
+}
+
+// Returns each way to pick one price for each plan that doesn't put a higher tier below a lower
+// one, with the lowest prices first. There may be none.
+pub fn Grid.price_lists(self) -> List<PriceList> {
+  claim every prices: PriceList { result.has(prices) == @offers(prices) }
+
+  var lists = List<PriceList>()
+  for i, basic in @basic {
+    invariant every prices: PriceList {
+      lists.has(prices) == (@offers(prices) and @basic[..i].has(prices.basic))
+    }
+
+    spec before_basic = lists
+    for j, standard in @standard {
+      invariant every prices: PriceList {
+        lists.has(prices)
+          == (before_basic.has(prices)
+            or (prices.basic == basic
+              and @standard[..j].has(prices.standard)
+              and @premium.has(prices.premium)))
+      }
+
+      spec before_standard = lists
+      for k, premium in @premium {
+        invariant every prices: PriceList {
+          lists.has(prices)
+            == (before_standard.has(prices)
+              or (prices.basic == basic
+                and prices.standard == standard
+                and @premium[..k].has(prices.premium)))
+        }
+
+        if basic <= standard <= premium { lists.push(PriceList { basic, standard, premium }) }
+      }
+    }
+  }
+
+  lists.sorted_by(prices => (prices.basic, prices.standard, prices.premium))
+}
+
+// Returns the list that earns most, and of several the one with the lowest prices.
+pub fn Grid.best(self, answers: [Limits]) -> PriceList? {
+  claim if result is some(best) { @offers(best) }
+  claim every other: PriceList {
+    if @offers(other) {
+      result is some(best)
+        and cents_earned(answers, best, none) >= cents_earned(answers, other, none)
+    }
+  }
+
+  // `max_by` keeps the first of a tie.
+  @price_lists().max_by(prices => count_buyers(answers, prices).revenue(prices))
+}
