@@ -1,0 +1,89 @@
+// The report on a closed test. It depends on nothing but the grid and the answers.
+import json { Json }
+import ./grid { Grid }
+import ./plans { choose, Limits, Money, Plan, PriceList }
+import ./sales { Buyers, cents_earned, count_buyers, second_choices }
+import ./stability { Stability }
+
+// There's no best list if none earns anything, as when nobody answered.
+pub data Report { answers: Size, best: Projection? }
+pub Report is Json { writes_null = true }
+
+pub data Projection {
+  prices: PriceList,
+  buyers: Buyers,
+  revenue: Money,
+  plans: List<PlanEffect>,
+  stability: Stability,
+}
+
+// What a plan sells, compared with the same price list without it.
+pub data PlanEffect {
+  plan: Plan,
+  revenue: Money,
+  steals_from: Buyers,    // What its buyers would buy instead. Those under `nothing` are new sales.
+  revenue_stolen: Money,  // What they'd pay for that.
+  revenue_added: Money,   // It's negative if the list would earn more without this plan.
+}
+
+fn effect_of(answers: [Limits], prices: PriceList, plan: Plan) -> PlanEffect {
+  claim result.plan == plan and result.steals_from == second_choices(answers, prices, plan)
+  claim result.revenue.units
+    == prices.of_plan(plan).units * answers.count(limits => choose(limits, prices) == plan)
+
+  claim result.revenue_added.units
+    == cents_earned(answers, prices, none) - cents_earned(answers, prices, plan)
+
+  steals_from = second_choices(answers, prices, plan)
+  revenue = prices.of_plan(plan) * count_buyers(answers, prices).of_choice(plan)
+  revenue_stolen = steals_from.revenue(prices)
+  PlanEffect { plan, revenue, steals_from, revenue_stolen, revenue_added: revenue - revenue_stolen }
+}
+
+pub fn make(grid: Grid, answers: [Limits]) -> Report {
+  claim result.answers == answers.size
+
+  // The figures are those of the list that's shown, which is one of the grid's.
+  claim if result.best is some(best) {
+    grid.offers(best.prices)
+      and best.buyers == count_buyers(answers, best.prices)
+      and best.revenue == best.buyers.revenue(best.prices)
+      and best.revenue.units == cents_earned(answers, best.prices, none)
+  }
+
+  claim if result.best is some(best) {
+    best.plans.size == 3 and every plan: Plan {
+      best.plans[Int(plan)] == effect_of(answers, best.prices, plan)
+    }
+  }
+
+  // No list in the grid would have earned more.
+  claim every other: PriceList {
+    if grid.offers(other) {
+      cents_earned(answers, other, none) <= (result.best?.revenue.units else 0)
+    }
+  }
+
+  // The founders are never promised more than their prospects said they'd pay for one plan each.
+  claim if result.best is some(best) {
+    best.revenue.units <= answers.sum(limits => {
+      max(limits.basic.units, max(limits.standard.units, limits.premium.units))
+    })
+  }
+
+  no_sales = Report { answers: answers.size, best: none }
+  prices = grid.best(answers) else return no_sales
+  buyers = count_buyers(answers, prices)
+  revenue = buyers.revenue(prices)
+  if revenue == 0 { return no_sales }
+
+  best = Projection {
+    prices,
+    buyers,
+    revenue,
+    plans: Plan.all.map(plan => effect_of(answers, prices, plan)),
+    stability: stability.measure(grid.price_lists(), prices, answers),
+  }
+
+  Report { answers: answers.size, best }
+}

@@ -1,0 +1,86 @@
+import ./plans { Price }
+
+fn says(basic: Price, standard: Price, premium: Price) -> Limits {
+  Limits { basic, standard, premium }
+}
+
+const one_list = Grid { basic: [10], standard: [20], premium: [50] }
+
+test "a plan that draws buyers from a dearer one can cost more than it earns" {
+  best = make(one_list, [says(30, 0, 55), says(10, 0, 0), says(0, 25, 0)]).best
+    else panic("there are sales")
+
+  expect best.revenue == 40
+  expect best.plans[0] == PlanEffect {
+    plan: :basic,
+    revenue: 20,
+    steals_from: Buyers { premium: 1, nothing: 1 },
+    revenue_stolen: 50,
+    revenue_added: -30,
+  }
+}
+
+test "no list is called best if none earns anything" {
+  expect make(one_list, []) == Report { answers: 0, best: none }
+  expect make(one_list, [says(9.99, 19.99, 49.99)]) == Report { answers: 1, best: none }
+}
+
+// A plain model of SPEC.md, in whole dollars, which calls none of the code. The amounts are few so
+// that ties are common.
+type Dollars = Int where 0 <= it <= 5
+type Few = List<Dollars> where 1 <= it.size <= 3
+type Triple = [Dollars; 3]
+
+// Returns the position of the plan that's bought, or 3 for nothing.
+fn model_choice(limits: Triple, prices: Triple, on_sale: [Int]) -> Int {
+  affordable = on_sale.filter(tier => prices[tier] <= limits[tier])
+  affordable.min_by(tier => (prices[tier] - limits[tier], prices[tier], tier)) else 3
+}
+
+fn model_revenue(answers: [Triple], prices: Triple) -> Int {
+  answers.sum(limits => prices.get(model_choice(limits, prices, [0, 1, 2])) else 0)
+}
+
+fn model_best(tiers: [Few; 3], answers: [Triple]) -> Triple? {
+  var lists = List<Triple>()
+  for a in tiers[0] {
+    for b in tiers[1] {
+      for c in tiers[2] { lists.push([a, b, c]) }
+    }
+  }
+
+  lists
+    .filter(list => list.is_sorted() and model_revenue(answers, list) > 0)
+    .min_by(list => (-model_revenue(answers, list), list[0], list[1], list[2]))
+}
+
+fn price(dollars: Dollars) -> Price { Money.units(dollars * 100) }
+
+fn counts(buyers: Buyers) -> List<Int> {
+  [buyers.basic, buyers.standard, buyers.premium, buyers.nothing]
+}
+
+test "the report agrees with a plain model" (tiers: [Few; 3], answers: List<Triple>) {
+  grid = Grid {
+    basic: tiers[0].map(price),
+    standard: tiers[1].map(price),
+    premium: tiers[2].map(price),
+  }
+
+  report = make(grid, answers.map(it => says(price(it[0]), price(it[1]), price(it[2]))))
+  expected = model_best(tiers, answers)
+  expect (report.best is none) == (expected is none)
+  (best, prices) = (report.best else return, expected else return)
+
+  expect Plan.all.map(plan => best.prices.of_plan(plan)) == prices.map(price)
+  expect best.revenue.units == 100 * model_revenue(answers, prices)
+  expect best.plans.sum(effect => effect.revenue) == best.revenue
+  for tier in 0..3 {
+    buyers = answers.filter(limits => model_choice(limits, prices, [0, 1, 2]) == tier)
+    others = [0, 1, 2].filter(other => other != tier)
+    instead = buyers.map(limits => model_choice(limits, prices, others))
+    expect counts(best.buyers)[tier] == buyers.size
+    expect counts(best.plans[tier].steals_from)
+      == List.filled_by(4, choice => instead.count(it => it == choice))
+  }
+}
