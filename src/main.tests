@@ -14,7 +14,12 @@ fn log_in(name: Str) -> TestClient {
     .with_login(anonymous().post("/login", "name={name}&password={name}+password", :form))
 }
 
-const acme = `{"title":"Acme"}`
+const acme = `{"title":"Acme","grid":{"basic":[10,18],"standard":[30],"premium":[50]}}`
+
+// Returns the new test's path.
+fn create_test(founder: TestClient, title: Str = "Acme") -> Text {
+  "/tests/{founder.post("/tests", acme.replace("Acme", title)).text_at("id")}"
+}
 
 test "a test is created once for each idempotency key, even across a crash" with scenarios {
   with_server(() => {
@@ -26,6 +31,34 @@ test "a test is created once for each idempotency key, even across a crash" with
     start([])
     expect ann.post("/tests", acme).text_at("id") == created.text_at("id")
     expect anonymous().post("/tests", acme).status() == 401
+  })
+}
+
+test "only its founder can list, read or delete a test" with scenarios {
+  with_server(() => {
+    (ann, bo) = (sign_up("ann"), sign_up("bo"))
+    path = create_test(ann)
+    expect bo.get("/tests").int_at("tests.size") == 0
+    expect bo.get(path).status() == 404 and bo.delete(path).status() == 404
+
+    expect ann.get("/tests").text_at("tests.0.title") == "Acme"
+    expect ann.get(path).json_at("grid.basic") == "[10.00,18.00]"
+    expect ann.delete(path).status() == 204
+    expect ann.get(path).status() == 404
+  })
+}
+
+test "a grid needs 1 to 10 prices a plan, in whole cents, and a list that's in order"
+    with scenarios {
+  with_server(() => {
+    ann = sign_up("ann")
+    for basic in ["", "1,2,3,4,5,6,7,8,9,10,11", "-1", "9.999", "10,1000000.01", "30.01"] {
+      expect ann.post("/tests", acme.replace("10,18", basic)).status() == 400
+    }
+
+    for basic in ["1,2,3,4,5,6,7,8,9,10", "0", "9.99", "1000000,30,30"] {
+      expect ann.post("/tests", acme.replace("10,18", basic)).status() == 201
+    }
   })
 }
 
@@ -42,6 +75,7 @@ test "an old session needs the password to delete the account" with scenarios {
 // that route one here.
 fn set_up_customer(name: Str) -> Customer {
   (owner, spare) = (sign_up(name), log_in(name))
+  _ = create_test(owner, name)
   Customer { people: [owner], leavers: [(spare, spare.new_request("POST", "/logout", ""))] }
 }
 

@@ -67,8 +67,10 @@ pub fn second_choices(answers: [Limits], prices: PriceList, plan: Plan) -> Buyer
   claim result.of_choice(plan) == 0
 
   // Withdrawing the plan loses its sales, wins back those that it stole, and changes nothing else.
-  claim cents_earned(answers, prices, plan) == cents_earned(answers, prices, none)
-    - prices.of_plan(plan).units * result.total() + result.revenue(prices).units
+  claim cents_earned(answers, prices, plan)
+    == cents_earned(answers, prices, none)
+      - prices.of_plan(plan).units * result.total()
+      + result.revenue(prices).units
 
   var buyers = Buyers {}
   for limits in answers {

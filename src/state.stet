@@ -1,20 +1,26 @@
 // The stored data, and the rules that every change to it has to pass.
 import server/saved_state { Tx }
 import server/store
+import ./grid { Grid }
 
 const max_tests_per_founder = 100
 
 pub type Title = Text where 1 <= it.char_count() <= 200
 pub type Description = Text where it.char_count() <= 4_000
 
-// The title and the description are what prospects are shown.
-pub data PriceTest { title: Title, description: Description }
+// Prospects are shown the title and the description, but not the grid, which would sway them.
+pub data PriceTest { title: Title, description: Description, grid: Grid }
 
 // The founder's id, and then the test's.
 pub type TestKey = (Text, Text)
 
 pub type State { pub tests: store.Table<TestKey, PriceTest> = store.Table() }
 pub State is store.Tables
+
+pub fn State.remove_test(edit self, key: TestKey) {
+  State { tests: _ } = self  // A new table won't compile until it's listed here.
+  @tests.remove(key)
+}
 
 pub const database = saved_state.Database<State>.new()
 

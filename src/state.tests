@@ -1,7 +1,12 @@
 // These tests break each rule in `State.rules` on purpose. The routes never do, so nothing else
 // would notice if a rule were weakened or removed.
 
-const sample = PriceTest { title: "Acme", description: "" }
+const sample = PriceTest {
+  title: "Acme",
+  description: "",
+  grid: Grid { basic: [10], standard: [20], premium: [50] },
+}
+
 const anns_test: TestKey = ("ann", "t")
 
 fn with_open_test() -> State {
