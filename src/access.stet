@@ -1,8 +1,14 @@
 // Who may see what.
 import error
-import ./state { PriceTest, State }
+import ./state { PriceTest, ProspectKey, State }
 
 // Another founder's test gets 404, as if it didn't exist.
 pub fn own_test(state: State, founder: Str, id: Str) -> PriceTest {
   error.found(state.tests.get((founder, id)))
+}
+
+// Returns the prospect's key, and the one test that they were invited to.
+pub fn invitation(state: State, prospect: Str) -> (ProspectKey, PriceTest) {
+  (key, _) = error.found(state.invitations.find(it => it.prospect, prospect))
+  (key, state.tests.get((key.0, key.1)) else panic("an invitation is deleted with its test"))
 }

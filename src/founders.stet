@@ -1,17 +1,21 @@
 // The routes by which founders run their tests.
+import codec
 import error
 import json { Json }
+import unicode
+import server/auth
 import server/http { Created, Reply, Request, Response, SignedIn }
 import server/verbs { Verbs }
 import ./access
 import ./grid { Grid }
-import ./state { database, Description, PriceTest, Title }
+import ./state { database, Description, Invitation, PriceTest, ProspectName, Title }
 
 pub fn add_routes(edit router: http.Router<Text>) {
   router.write("POST /tests", create)
   router.read("GET /tests", list)
   router.read("GET /tests/:id", show)
   router.write("DELETE /tests/:id", delete)
+  router.write("POST /tests/:id/invitations", invite)
 }
 
 data TestReply is Json { id: Text, title: Text, description: Text, grid: Grid }
@@ -58,4 +62,26 @@ fn delete(caller: SignedIn<Text>, request: Request, id: Str) -> Response {
     state.remove_test((tx.user_id, id))
     http.empty(204)
   })
+}
+
+data Invitee is Json { prospect: ProspectName }
+
+// Inviting a name again replaces its token and keeps its id, so that the prospect still counts
+// once.
+fn invite(caller: SignedIn<Text>, request: Request, id: Str, invitee: Invitee) -> Response {
+  token = auth.new_prefixed_token("invite_")
+  invitation = Invitation { name: invitee.prospect, token_hash: codec.hex(token.hash) }
+  response = database.write(request, caller, (state, tx) => {
+    _ = access.own_test(state, tx.user_id, id)
+    name = (tx.user_id, id, unicode.name_key(invitation.name))
+    prospect = match state.invitations.find(it => it.name, name) {
+      some(((_, _, known), _)) => known
+      none => "prospect:{tx.new_id()}"
+    }
+
+    state.invitations.put((tx.user_id, id, prospect), invitation)
+    Created(invitee).respond()
+  })
+
+  response.with_token("token", token)
 }

@@ -11,16 +11,23 @@ import server/members
 import server/saved_state
 import ./accounts
 import ./founders
+import ./prospects
 import ./state { database }
 
 fn add_routes(edit router: http.Router<Text>) {
   accounts.add_routes(edit router)
   founders.add_routes(edit router)
+  prospects.add_routes(edit router)
   router.health("/healthz", () => true)
 }
 
 fn sign_in(request: http.SignInRequest) -> auth.SignIn<Text> {
-  members.identify_caller(request, database.members())
+  prospect = prospects.sign_in(request)
+  if prospect is :known(_) {
+    prospect
+  } else {
+    members.identify_caller(request, database.members())
+  }
 }
 
 // HOSTS lists the names that the server answers to, and DATA is the folder for its data.

@@ -1,4 +1,5 @@
 // These tests run the real server on a simulated network, disk and clock.
+import json
 import server/access_test { Customer }
 import server/request_search
 import server/scenarios { TestClient, anonymous, as_user, day, kill, start, wait }
@@ -19,6 +20,12 @@ const acme = `{"title":"Acme","grid":{"basic":[10,18],"standard":[30],"premium":
 // Returns the new test's path.
 fn create_test(founder: TestClient, title: Str = "Acme") -> Text {
   "/tests/{founder.post("/tests", acme.replace("Acme", title)).text_at("id")}"
+}
+
+fn invite(founder: TestClient, path: Str, name: Str) -> TestClient {
+  token = founder.post("{path}/invitations", json.object().put("prospect", name).finish())
+    .text_at("token")
+  as_user(name).with_header("authorization", "Bearer {token}")
 }
 
 test "a test is created once for each idempotency key, even across a crash" with scenarios {
@@ -62,6 +69,34 @@ test "a grid needs 1 to 10 prices a plan, in whole cents, and a list that's in o
   })
 }
 
+test "an invitation shows the test without its grid, and opens nothing else" with scenarios {
+  with_server(() => {
+    ann = sign_up("ann")
+    path = create_test(ann)
+    pat = invite(ann, path, "pat")
+    expect pat.get("/invitation").text_at("title") == "Acme"
+    expect not pat.get("/invitation").contains("grid")
+    expect pat.get(path).status() == 401 and pat.post("/tests", acme).status() == 401
+    expect ann.get("/invitation").status() == 401
+    expect sign_up("bo").post("{path}/invitations", `{"prospect":"x"}`).status() == 404
+    expect ann.post("{path}/invitations", `{"prospect":" "}`).status() == 400
+  })
+}
+
+test "a token ends when its name is invited again, or its test is deleted" with scenarios {
+  with_server(() => {
+    ann = sign_up("ann")
+    (path, other_path) = (create_test(ann), create_test(ann))
+    (first, elsewhere) = (invite(ann, path, "pat"), invite(ann, other_path, "pat"))
+    second = invite(ann, path, " Pat")
+    expect first.get("/invitation").status() == 401 and second.get("/invitation").status() == 200
+
+    expect ann.delete(path).status() == 204
+    expect second.get("/invitation").status() == 401
+    expect elsewhere.get("/invitation").status() == 200
+  })
+}
+
 test "an old session needs the password to delete the account" with scenarios {
   with_server(() => {
     ann = sign_up("ann")
@@ -75,8 +110,11 @@ test "an old session needs the password to delete the account" with scenarios {
 // that route one here.
 fn set_up_customer(name: Str) -> Customer {
   (owner, spare) = (sign_up(name), log_in(name))
-  _ = create_test(owner, name)
-  Customer { people: [owner], leavers: [(spare, spare.new_request("POST", "/logout", ""))] }
+  prospect = invite(owner, create_test(owner, name), "{name}-prospect")
+  Customer {
+    people: [owner, prospect],
+    leavers: [(spare, spare.new_request("POST", "/logout", ""))],
+  }
 }
 
 test "each route keeps startups apart" with scenarios {

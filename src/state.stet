@@ -1,9 +1,13 @@
 // The stored data, and the rules that every change to it has to pass.
+import error
+import unicode
 import server/saved_state { Tx }
 import server/store
 import ./grid { Grid }
 
 const max_tests_per_founder = 100
+const max_invitations_per_test = 5_000
+const max_invitations_per_founder = 20_000
 
 pub type Title = Text where 1 <= it.char_count() <= 200
 pub type Description = Text where it.char_count() <= 4_000
@@ -14,35 +18,94 @@ pub data PriceTest { title: Title, description: Description, grid: Grid }
 // The founder's id, and then the test's.
 pub type TestKey = (Text, Text)
 
-pub type State { pub tests: store.Table<TestKey, PriceTest> = store.Table() }
+// A test's key, and then the id that the prospect signs in as.
+pub type ProspectKey = (Text, Text, Text)
+
+pub type ProspectName = Text
+  where it.char_count() <= 200 and not unicode.trim(it).is_empty(), "must have 1 to 200 characters"
+
+pub data Invitation { name: ProspectName, token_hash: Text }
+
+pub data InvitationIndexes {
+  prospect: store.Index<Text>,
+  token_hash: store.Index<Text>,
+  name: store.Index<(Text, Text, Text)>,  // A test has one invitation for each name.
+}
+
+pub InvitationIndexes is store.Indexes<ProspectKey, Invitation> {
+  fn add_keys(edit self, key: ProspectKey, invitation: Invitation) {
+    (founder, test_id, prospect) = key
+    @prospect.add_unique(prospect)
+    @token_hash.add_unique(invitation.token_hash)
+    @name.add_unique((founder, test_id, unicode.name_key(invitation.name)))
+  }
+}
+
+pub type State {
+  pub tests: store.Table<TestKey, PriceTest> = store.Table(),
+  pub invitations: store.Table<ProspectKey, Invitation, store.InMemory, InvitationIndexes> =
+    store.Table(),
+}
+
 pub State is store.Tables
 
 pub fn State.remove_test(edit self, key: TestKey) {
-  State { tests: _ } = self  // A new table won't compile until it's listed here.
+  State { tests: _, invitations: _ } = self  // A new table won't compile until it's listed here.
   @tests.remove(key)
+  _ = @invitations.remove_range(:under(key))
+}
+
+pub fn State.prospect_with_token(self, token_hash: Str) -> Text? {
+  ((_, _, prospect), _) = try @invitations.find(it => it.token_hash, token_hash)
+  prospect
 }
 
 pub const database = saved_state.Database<State>.new()
 
 // Deletes the tests of a founder who has left. The library calls it as that founder.
 pub fn State.remove_founder(edit self, edit tx: Tx, _founder: Str) {
-  State { tests: _ } = self  // A new table won't compile until it's listed here.
+  State { tests: _, invitations: _ } = self  // A new table won't compile until it's listed here.
   _ = @tests.remove_range(:under(tx.user_id))
+  _ = @invitations.remove_range(:under(tx.user_id))
 }
 
 pub State is saved_state.Stored {
   keeps_members = true
 
+  // A token may have been replaced, or its test deleted, since the request signed in.
+  fn check_caller(self, user: saved_state.AppUser, _now: Moment) {
+    token_hash = user.key_hash else return
+    if @prospect_with_token(token_hash) is none { fail error.new(401, code: "invitation_ended") }
+  }
+
   fn rules(before: State, after: State, edit tx: Tx) {
-    State { tests } = after  // A new table won't compile until it's listed here.
+    State { tests, invitations } = after  // A new table won't compile until it's listed here.
 
     only_own_tests = tests.all_changes(before.tests, ((founder, _), _, _) => founder == tx.user_id)
     tx.guard_rule("only its founder changes a test", only_own_tests)
+
+    only_own_invitations =
+      invitations.all_changes(before.invitations, ((founder, _, _), _, _) => founder == tx.user_id)
+    tx.guard_rule("only its founder invites to a test", only_own_invitations)
 
     tx.guard_rule(
       "a founder's tests are within the quota",
       tests.count_under(tx.user_id) <= max_tests_per_founder,
       message: "You have too many tests. Delete one first.",
+    )
+
+    tx.guard_rule(
+      "a test's invitations are within the quota",
+      invitations.all_changes(before.invitations, ((founder, test_id, _), _, _) => {
+        invitations.count_under((founder, test_id)) <= max_invitations_per_test
+      }),
+      message: "This test has too many invitations.",
+    )
+
+    tx.guard_rule(
+      "a founder's invitations are within the quota",
+      invitations.count_under(tx.user_id) <= max_invitations_per_founder,
+      message: "You have too many invitations. Delete a test first.",
     )
   }
 }

@@ -12,7 +12,12 @@ const anns_test: TestKey = ("ann", "t")
 fn with_open_test() -> State {
   var state = State {}
   state.tests.put(anns_test, sample)
+  state.invite(anns_test, "pat")
   state
+}
+
+fn State.invite(edit self, key: TestKey, prospect: Str) {
+  @invitations.put((key.0, key.1, prospect), Invitation { name: prospect, token_hash: prospect })
 }
 
 fn State.allows(self, user_id: Str, make_edit: fn(edit State)) -> Bool {
@@ -24,8 +29,8 @@ fn State.allows(self, user_id: Str, make_edit: fn(edit State)) -> Bool {
 
 test "only its founder changes a test" {
   open = with_open_test()
-  expect open.allows("ann", state => state.tests.remove(anns_test))
-  expect not open.allows("bo", state => state.tests.remove(anns_test))
+  expect open.allows("ann", state => state.remove_test(anns_test))
+  expect not open.allows("bo", state => state.remove_test(anns_test))
   expect not open.allows("bo", state => state.tests.put(("ann", "other"), sample))
 }
 
@@ -38,9 +43,30 @@ test "a founder has at most 100 tests" {
   expect is_allowed == (count == 100)
 }
 
+test "only its founder invites to a test" {
+  open = with_open_test()
+  expect open.allows("ann", state => state.invite(anns_test, "quinn"))
+  expect not open.allows(each("bo", "pat"), state => state.invite(anns_test, "quinn"))
+}
+
+test "a test has at most 5,000 invitations, and a founder 20,000" {
+  (tests, each_has, expected) = each((4, 5_000, true), (1, 5_001, false), (5, 4_001, false))
+  is_allowed = State {}.allows(
+    "ann",
+    state => for id in 0..tests {
+      state.tests.put(("ann", "{id}"), sample)
+      for i in 0..each_has { state.invite(("ann", "{id}"), "{id}-{i}") }
+    },
+  )
+
+  expect is_allowed == expected
+}
+
 test "a founder who leaves takes their own rows, and nobody else's" {
   var state = with_open_test(), tx = saved_state.fake_tx("ann", Moment.epoch())
   state.tests.put(("bo", "t"), sample)
+  state.invite(("bo", "t"), "quinn")
   state.remove_founder(edit tx, "ann")
+  expect state.invitations.all().keys() == [("bo", "t", "quinn")]
   expect state.tests.all().keys() == [("bo", "t")]
 }
