@@ -12,3 +12,9 @@ pub fn invitation(state: State, prospect: Str) -> (ProspectKey, PriceTest) {
   (key, _) = error.found(state.invitations.find(it => it.prospect, prospect))
   (key, state.tests.get((key.0, key.1)) else panic("an invitation is deleted with its test"))
 }
+
+pub fn check_open(price_test: PriceTest) {
+  if price_test.status is :closed {
+    fail error.conflict("This test has closed.", code: "test_closed")
+  }
+}

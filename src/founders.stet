@@ -8,7 +8,7 @@ import server/http { Created, Reply, Request, Response, SignedIn }
 import server/verbs { Verbs }
 import ./access
 import ./grid { Grid }
-import ./state { database, Description, Invitation, PriceTest, ProspectName, Title }
+import ./state { database, Description, Invitation, PriceTest, ProspectName, Status, Title }
 
 pub fn add_routes(edit router: http.Router<Text>) {
   router.write("POST /tests", create)
@@ -16,9 +16,10 @@ pub fn add_routes(edit router: http.Router<Text>) {
   router.read("GET /tests/:id", show)
   router.write("DELETE /tests/:id", delete)
   router.write("POST /tests/:id/invitations", invite)
+  router.write("POST /tests/:id/close", close)
 }
 
-data TestReply is Json { id: Text, title: Text, description: Text, grid: Grid }
+data TestReply is Json { id: Text, title: Text, description: Text, grid: Grid, status: Status }
 
 fn test_reply(id: Str, price_test: PriceTest) -> TestReply {
   TestReply {
@@ -26,6 +27,7 @@ fn test_reply(id: Str, price_test: PriceTest) -> TestReply {
     title: price_test.title,
     description: price_test.description,
     grid: price_test.grid,
+    status: price_test.status,
   }
 }
 
@@ -72,7 +74,7 @@ fn invite(caller: SignedIn<Text>, request: Request, id: Str, invitee: Invitee) -
   token = auth.new_prefixed_token("invite_")
   invitation = Invitation { name: invitee.prospect, token_hash: codec.hex(token.hash) }
   response = database.write(request, caller, (state, tx) => {
-    _ = access.own_test(state, tx.user_id, id)
+    access.check_open(access.own_test(state, tx.user_id, id))
     name = (tx.user_id, id, unicode.name_key(invitation.name))
     prospect = match state.invitations.find(it => it.name, name) {
       some(((_, _, known), _)) => known
@@ -84,4 +86,13 @@ fn invite(caller: SignedIn<Text>, request: Request, id: Str, invitee: Invitee) -
   })
 
   response.with_token("token", token)
+}
+
+// Closing a closed test changes nothing.
+fn close(caller: SignedIn<Text>, request: Request, id: Str) -> Response {
+  database.write(request, caller, (state, tx) => {
+    closed = PriceTest { ..access.own_test(state, tx.user_id, id), status: :closed }
+    state.tests.put((tx.user_id, id), closed)
+    http.json_of(200, test_reply(id, closed))
+  })
 }

@@ -2,7 +2,7 @@
 import json
 import server/access_test { Customer }
 import server/request_search
-import server/scenarios { TestClient, anonymous, as_user, day, kill, start, wait }
+import server/scenarios { Reply, TestClient, anonymous, as_user, day, kill, start, wait }
 
 fn with_server(scenario: fn()) { scenarios.run(main, scenario) }
 
@@ -26,6 +26,13 @@ fn invite(founder: TestClient, path: Str, name: Str) -> TestClient {
   token = founder.post("{path}/invitations", json.object().put("prospect", name).finish())
     .text_at("token")
   as_user(name).with_header("authorization", "Bearer {token}")
+}
+
+fn answer(prospect: TestClient, basic: Str, standard: Str, premium: Str) -> Reply {
+  prospect.put(
+    "/invitation/answer",
+    "\{\"basic\":{basic},\"standard\":{standard},\"premium\":{premium}}",
+  )
 }
 
 test "a test is created once for each idempotency key, even across a crash" with scenarios {
@@ -97,6 +104,38 @@ test "a token ends when its name is invited again, or its test is deleted" with 
   })
 }
 
+test "an answer needs all three limits, in whole cents" with scenarios {
+  with_server(() => {
+    ann = sign_up("ann")
+    pat = invite(ann, create_test(ann), "pat")
+    for bad in ["-0.01", "1.005", "1000000.01", "null", "1e30"] {
+      expect answer(pat, "1", bad, "3").status() == 400
+    }
+
+    expect pat.put("/invitation/answer", `{"basic":1,"standard":2}`).status() == 400
+    expect answer(pat, "1000000", "0", "0.01").status() == 204
+  })
+}
+
+test "a closed test takes no more answers or invitations, even after a crash" with scenarios {
+  with_server(() => {
+    ann = sign_up("ann")
+    path = create_test(ann)
+    pat = invite(ann, path, "pat")
+    expect sign_up("bo").post("{path}/close", "").status() == 404
+    expect answer(pat, "1", "2", "3").status() == 204
+    for _ in 0..2 {
+      expect ann.post("{path}/close", "").text_at("status") == "closed"
+    }
+
+    kill()
+    start([])
+    expect pat.get("/invitation").text_at("status") == "closed"
+    expect answer(pat, "1", "2", "3").text_at("error") == "test_closed"
+    expect ann.post("{path}/invitations", `{"prospect":"x"}`).text_at("error") == "test_closed"
+  })
+}
+
 test "an old session needs the password to delete the account" with scenarios {
   with_server(() => {
     ann = sign_up("ann")
@@ -111,6 +150,7 @@ test "an old session needs the password to delete the account" with scenarios {
 fn set_up_customer(name: Str) -> Customer {
   (owner, spare) = (sign_up(name), log_in(name))
   prospect = invite(owner, create_test(owner, name), "{name}-prospect")
+  _ = answer(prospect, "18", "25", "55")
   Customer {
     people: [owner, prospect],
     leavers: [(spare, spare.new_request("POST", "/logout", ""))],

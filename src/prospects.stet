@@ -1,16 +1,23 @@
 // The routes for prospects, who have no account and send their invitation's token instead.
+//
+// The founders hand out those tokens, and may have kept them. So no reply here shows an answer, or
+// even whether there is one.
 import codec
 import json { Json }
 import server/auth
 import server/http { Request, SignedIn }
+import server/private_rows { Private }
+import server/rules
 import server/verbs { Verbs }
 import ./access
-import ./state { database }
+import ./plans { Limits, Price }
+import ./state { database, Status }
 
 // A prospect can call only these routes, and a founder's session can't call them.
 pub fn add_routes(edit router: http.Router<Text>) {
-  router.with(http.Options { caller_kinds: ["prospect"] }, group => {
+  router.with(http.Options { caller_kinds: ["prospect"], sensitive: true }, group => {
     group.read("GET /invitation", show)
+    group.write("PUT /invitation/answer", answer)
   })
 }
 
@@ -22,11 +29,29 @@ pub fn sign_in(request: http.SignInRequest) -> auth.SignIn<Text> {
   auth.restrict_to_routes_of_kind("prospect", outcome)
 }
 
-data InvitationReply is Json { title: Text, description: Text }
+data InvitationReply is Json { title: Text, description: Text, status: Status }
 
 fn show(caller: SignedIn<Text>, request: Request) -> InvitationReply {
   database.read(request, state => {
     (_, price_test) = access.invitation(state, caller.id)
-    InvitationReply { title: price_test.title, description: price_test.description }
+    InvitationReply {
+      title: price_test.title,
+      description: price_test.description,
+      status: price_test.status,
+    }
+  })
+}
+
+// This isn't Limits, which has no JSON form so that no reply can hold one.
+data Answer is Json { basic: Price, standard: Price, premium: Price }
+
+// A later answer replaces an earlier one. This doesn't use `database.write`, which remembers
+// idempotency keys: a founder could then try a key to learn that someone had answered with it.
+fn answer(caller: SignedIn<Text>, given: Answer) {
+  limits = Limits { basic: given.basic, standard: given.standard, premium: given.premium }
+  database.change(rules.caller(caller), (state, tx) => {
+    ((founder, test_id, _), price_test) = access.invitation(state, tx.user_id)
+    access.check_open(price_test)
+    state.answers.put((founder, test_id, tx.user_id), Private(test_id, limits))
   })
 }

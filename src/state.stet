@@ -1,9 +1,11 @@
 // The stored data, and the rules that every change to it has to pass.
 import error
 import unicode
+import server/private_rows { Private }
 import server/saved_state { Tx }
 import server/store
 import ./grid { Grid }
+import ./plans { Limits }
 
 const max_tests_per_founder = 100
 const max_invitations_per_test = 5_000
@@ -12,8 +14,10 @@ const max_invitations_per_founder = 20_000
 pub type Title = Text where 1 <= it.char_count() <= 200
 pub type Description = Text where it.char_count() <= 4_000
 
+pub type Status = open | closed
+
 // Prospects are shown the title and the description, but not the grid, which would sway them.
-pub data PriceTest { title: Title, description: Description, grid: Grid }
+pub data PriceTest { title: Title, description: Description, grid: Grid, status: Status = :open }
 
 // The founder's id, and then the test's.
 pub type TestKey = (Text, Text)
@@ -45,14 +49,19 @@ pub type State {
   pub tests: store.Table<TestKey, PriceTest> = store.Table(),
   pub invitations: store.Table<ProspectKey, Invitation, store.InMemory, InvitationIndexes> =
     store.Table(),
+
+  // An answer's `owner` is its test's id. Only access.stet can look inside one.
+  pub answers: store.Table<ProspectKey, Private<Limits>> = store.Table(),
 }
 
 pub State is store.Tables
 
 pub fn State.remove_test(edit self, key: TestKey) {
-  State { tests: _, invitations: _ } = self  // A new table won't compile until it's listed here.
+  // A new table won't compile until it's listed here.
+  State { tests: _, invitations: _, answers: _ } = self
   @tests.remove(key)
   _ = @invitations.remove_range(:under(key))
+  _ = @answers.remove_range(:under(key))
 }
 
 pub fn State.prospect_with_token(self, token_hash: Str) -> Text? {
@@ -64,9 +73,11 @@ pub const database = saved_state.Database<State>.new()
 
 // Deletes the tests of a founder who has left. The library calls it as that founder.
 pub fn State.remove_founder(edit self, edit tx: Tx, _founder: Str) {
-  State { tests: _, invitations: _ } = self  // A new table won't compile until it's listed here.
+  // A new table won't compile until it's listed here.
+  State { tests: _, invitations: _, answers: _ } = self
   _ = @tests.remove_range(:under(tx.user_id))
   _ = @invitations.remove_range(:under(tx.user_id))
+  _ = @answers.remove_range(:under(tx.user_id))
 }
 
 pub State is saved_state.Stored {
@@ -79,7 +90,8 @@ pub State is saved_state.Stored {
   }
 
   fn rules(before: State, after: State, edit tx: Tx) {
-    State { tests, invitations } = after  // A new table won't compile until it's listed here.
+    // A new table won't compile until it's listed here.
+    State { tests, invitations, answers } = after
 
     only_own_tests = tests.all_changes(before.tests, ((founder, _), _, _) => founder == tx.user_id)
     tx.guard_rule("only its founder changes a test", only_own_tests)
@@ -87,6 +99,33 @@ pub State is saved_state.Stored {
     only_own_invitations =
       invitations.all_changes(before.invitations, ((founder, _, _), _, _) => founder == tx.user_id)
     tx.guard_rule("only its founder invites to a test", only_own_invitations)
+
+    tests_only_close = tests.all_changes(before.tests, (_, old_test, new_test) => {
+      match (old_test, new_test) {
+        (some(was), some(now)) =>
+          now.grid == was.grid and (was.status is :open or now.status is :closed)
+        _ => true
+      }
+    })
+
+    tx.guard_rule("a test keeps its grid, and never reopens", tests_only_close)
+
+    answers_are_sealed = answers.all_changes(
+      before.answers,
+      ((founder, test_id, prospect), _, answer) => {
+        match answer {
+          some(sealed) => prospect == tx.user_id
+            and sealed.owner == test_id
+            and tests.get((founder, test_id))?.status == :open
+          none => not tests.has((founder, test_id))
+        }
+      },
+    )
+
+    tx.guard_rule(
+      "an answer is written by its prospect while the test is open, and removed only with the test",
+      answers_are_sealed,
+    )
 
     tx.guard_rule(
       "a founder's tests are within the quota",

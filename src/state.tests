@@ -13,7 +13,18 @@ fn with_open_test() -> State {
   var state = State {}
   state.tests.put(anns_test, sample)
   state.invite(anns_test, "pat")
+  state.answer(anns_test, "pat", 10)
   state
+}
+
+fn with_closed_test() -> State {
+  var state = with_open_test()
+  state.tests.put(anns_test, PriceTest { ..sample, status: :closed })
+  state
+}
+
+fn State.answer(edit self, key: TestKey, prospect: Str, basic: plans.Price) {
+  @answers.put((key.0, key.1, prospect), Private(key.1, Limits { basic, standard: 0, premium: 0 }))
 }
 
 fn State.invite(edit self, key: TestKey, prospect: Str) {
@@ -49,6 +60,40 @@ test "only its founder invites to a test" {
   expect not open.allows(each("bo", "pat"), state => state.invite(anns_test, "quinn"))
 }
 
+test "a test keeps its grid, and never reopens" {
+  (open, closed) = (with_open_test(), with_closed_test())
+  regridded = PriceTest { ..sample, grid: Grid { ..sample.grid, basic: [11] } }
+  expect open.allows("ann", state => state.tests.put(anns_test, PriceTest {
+    ..sample,
+    status: :closed,
+  }))
+
+  expect not open.allows("ann", state => state.tests.put(anns_test, regridded))
+  expect not closed.allows("ann", state => state.tests.put(anns_test, sample))
+}
+
+test "an answer is written by its prospect while the test is open" {
+  (open, closed) = (with_open_test(), with_closed_test())
+  expect open.allows("pat", state => state.answer(anns_test, "pat", 20))
+  expect not open.allows(each("ann", "quinn"), state => state.answer(anns_test, "pat", 20))
+  expect not closed.allows("pat", state => state.answer(anns_test, "pat", 20))
+
+  misfiled = Private("another test", Limits { basic: 1, standard: 2, premium: 3 })
+  expect not open.allows("pat", state => state.answers.put(("ann", "t", "pat"), misfiled))
+}
+
+test "an answer is removed only with its test" {
+  closed = with_closed_test()
+  expect closed.allows("ann", state => state.remove_test(anns_test))
+  expect not closed.allows(each("ann", "pat"), state => state.answers.remove(("ann", "t", "pat")))
+}
+
+test "deleting a test leaves nothing of it behind" {
+  var state = with_closed_test()
+  state.remove_test(anns_test)
+  expect state.tests.size() + state.invitations.size() + state.answers.size() == 0
+}
+
 test "a test has at most 5,000 invitations, and a founder 20,000" {
   (tests, each_has, expected) = each((4, 5_000, true), (1, 5_001, false), (5, 4_001, false))
   is_allowed = State {}.allows(
@@ -66,7 +111,9 @@ test "a founder who leaves takes their own rows, and nobody else's" {
   var state = with_open_test(), tx = saved_state.fake_tx("ann", Moment.epoch())
   state.tests.put(("bo", "t"), sample)
   state.invite(("bo", "t"), "quinn")
+  state.answer(("bo", "t"), "quinn", 10)
   state.remove_founder(edit tx, "ann")
+  expect state.answers.all().keys() == [("bo", "t", "quinn")]
   expect state.invitations.all().keys() == [("bo", "t", "quinn")]
   expect state.tests.all().keys() == [("bo", "t")]
 }
