@@ -1,6 +1,7 @@
 // The routes by which founders run their tests.
 import codec
 import error
+import format
 import json { Json }
 import unicode
 import server/auth
@@ -8,6 +9,7 @@ import server/http { Created, Reply, Request, Response, SignedIn }
 import server/verbs { Verbs }
 import ./access
 import ./grid { Grid }
+import ./report { Report }
 import ./state { database, Description, Invitation, PriceTest, ProspectName, Status, Title }
 
 pub fn add_routes(edit router: http.Router<Text>) {
@@ -17,6 +19,12 @@ pub fn add_routes(edit router: http.Router<Text>) {
   router.write("DELETE /tests/:id", delete)
   router.write("POST /tests/:id/invitations", invite)
   router.write("POST /tests/:id/close", close)
+
+  // The largest report takes longer than a request's usual CPU time.
+  router.with(
+    http.Options { slow: :finish },
+    group => group.read("GET /tests/:id/report", show_report),
+  )
 }
 
 data TestReply is Json { id: Text, title: Text, description: Text, grid: Grid, status: Status }
@@ -94,5 +102,15 @@ fn close(caller: SignedIn<Text>, request: Request, id: Str) -> Response {
     closed = PriceTest { ..access.own_test(state, tx.user_id, id), status: :closed }
     state.tests.put((tx.user_id, id), closed)
     http.json_of(200, test_reply(id, closed))
+  })
+}
+
+data ReportReply is Json { title: Text, report: format.Flat<Report> }
+
+fn show_report(caller: SignedIn<Text>, request: Request, id: Str) -> ReportReply {
+  database.read(request, state => {
+    answers = access.unseal_answers(state, caller, id)
+    PriceTest { title, grid, .. } = access.own_test(state, caller.id, id)
+    ReportReply { title, report: format.Flat(report.make(grid, answers)) }
   })
 }

@@ -1,8 +1,10 @@
 // These tests run the real server on a simulated network, disk and clock.
 import json
+import tasks
 import server/access_test { Customer }
 import server/request_search
 import server/scenarios { Reply, TestClient, anonymous, as_user, day, kill, start, wait }
+import server/two_worlds
 
 fn with_server(scenario: fn()) { scenarios.run(main, scenario) }
 
@@ -136,6 +138,116 @@ test "a closed test takes no more answers or invitations, even after a crash" wi
   })
 }
 
+fn close_and_report(founder: TestClient, path: Str) -> Reply {
+  expect founder.post("{path}/close", "").status() == 200
+  founder.get("{path}/report")
+}
+
+test "the report comes once the test closes, and stays the same" with scenarios {
+  with_server(() => {
+    ann = sign_up("ann")
+    (path, other_path) = (create_test(ann), create_test(ann))
+    _ = answer(invite(ann, path, "pat"), "10", "10", "10")
+    _ = answer(invite(ann, path, "quinn"), "18", "25", "55")
+    _ = answer(invite(ann, other_path, "pat"), "99", "99", "99")
+    _ = invite(ann, path, "silent")
+    expect ann.get("{path}/report").text_at("error") == "test_open"
+
+    report = close_and_report(ann, path)
+    expect report.int_at("answers") == 2
+    expect report.json_at("best.prices") == `{"basic":18.00,"standard":30.00,"premium":50.00}`
+    expect report.json_at("best.buyers") == `{"basic":0,"standard":0,"premium":1,"nothing":1}`
+    expect report.json_at("best.revenue") == "50.00"
+    expect report.int_at("best.plans.2.steals_from.basic") == 1
+    expect report.json_at("best.plans.2.revenue_added") == "32.00"
+    expect report.int_at("best.stability.resamples") == 1000
+    expect sign_up("bo").get("{path}/report").status() == 404
+
+    kill()
+    start([])
+    expect ann.get("{path}/report").body == report.body
+  })
+}
+
+test "a test that nobody answered has no best list" with scenarios {
+  with_server(() => {
+    ann = sign_up("ann")
+    expect close_and_report(ann, create_test(ann)).body
+      == `{"title":"Acme","answers":0,"best":null}`
+  })
+}
+
+test "a prospect counts once, by their last answer, however often they're invited" with scenarios {
+  with_server(() => {
+    ann = sign_up("ann")
+    path = create_test(ann)
+    _ = answer(invite(ann, path, "pat"), "10", "0", "0")
+    _ = answer(invite(ann, path, "PAT"), "0", "30", "0")
+    _ = invite(ann, path, "Pat")
+    report = close_and_report(ann, path)
+    expect report.int_at("answers") == 1 and report.json_at("best.revenue") == "30.00"
+  })
+}
+
+// `simulate` runs this in many orders of the server's tasks.
+test "an answer that races the close is counted just if it was accepted" with scenarios {
+  with_server(() => {
+    ann = sign_up("ann")
+    path = create_test(ann)
+    invited = ["pat", "quinn"].map(name => invite(ann, path, name))
+    replies = simulate(only: [], () => tasks.map_index(3, i => {
+      if i < 2 { answer(invited[i], "10", "0", "0") } else { close_and_report(ann, path) }
+    }))
+
+    expect replies[..2].all(reply => reply.status() is 204 | 409)
+    expect replies[2].int_at("answers") == replies.count(reply => reply.status() == 204)
+    expect ann.get("{path}/report").body == replies[2].body
+  })
+}
+
+test "two invitations to one name at once leave one token that works" with scenarios {
+  with_server(() => {
+    ann = sign_up("ann")
+    path = create_test(ann)
+    invited = simulate(only: [], () => tasks.map_index(2, _ => invite(ann, path, "pat")))
+    expect invited.map(pat => pat.get("/invitation").status()).sorted() == [200, 401]
+  })
+}
+
+// This runs with a crash, a power loss, a full disk or a failed sync at each step in turn.
+test "whatever fails, an accepted answer is kept and a retry isn't counted twice" with scenarios {
+  with_server(() => {
+    ann = sign_up("ann")
+    path = create_test(ann)
+    invited = ["pat", "quinn", "rae"].map(name => invite(ann, path, name))
+    replies = simulate(() => tasks.map_index(3, i => answer(invited[i], "10", "0", "0")))
+    for i, reply in replies {
+      if reply.end is not :status(204) { expect answer(invited[i], "10", "0", "0").status() == 204 }
+    }
+
+    expect close_and_report(ann, path).int_at("answers") == 3
+  })
+}
+
+// Pat answers in only one of two worlds. Ann then tries every route, with Pat's token too, and has
+// to be sent the same bytes in both. The test needs someone who can tell the worlds apart, and
+// nobody can while it's open, so a witness creates a test in the same step.
+test "until it closes, nobody can tell that a prospect has answered" with scenarios {
+  two_worlds.run(
+    with_server,
+    worlds => {
+      (ann, witness) = (sign_up("ann"), sign_up("witness"))
+      path = create_test(ann)
+      pat = invite(ann, path, "pat")
+      _ = worlds.secretly(owner: witness, outsiders: [ann, pat, anonymous()], () => {
+        expect answer(pat, "18", "25", "55").status() == 204
+        witness.post("/tests", acme)
+      })
+    },
+    except: ["POST /tests/:id/close"],
+  )
+}
+
 test "an old session needs the password to delete the account" with scenarios {
   with_server(() => {
     ann = sign_up("ann")
@@ -151,6 +263,10 @@ fn set_up_customer(name: Str) -> Customer {
   (owner, spare) = (sign_up(name), log_in(name))
   prospect = invite(owner, create_test(owner, name), "{name}-prospect")
   _ = answer(prospect, "18", "25", "55")
+
+  closed = create_test(owner, name)
+  _ = answer(invite(owner, closed, "{name}-earlier"), "10", "0", "0")
+  _ = close_and_report(owner, closed)
   Customer {
     people: [owner, prospect],
     leavers: [(spare, spare.new_request("POST", "/logout", ""))],
