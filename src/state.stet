@@ -89,16 +89,20 @@ pub State is saved_state.Stored {
     if @prospect_with_token(token_hash) is none { fail error.new(401, code: "invitation_ended") }
   }
 
+  // This runs after every change. If a rule is broken, nothing is saved.
   fn rules(before: State, after: State, edit tx: Tx) {
     // A new table won't compile until it's listed here.
     State { tests, invitations, answers } = after
 
     only_own_tests = tests.all_changes(before.tests, ((founder, _), _, _) => founder == tx.user_id)
-    tx.guard_rule("only its founder changes a test", only_own_tests)
+    kept_only_own_tests = tx.keeps_rule("only its founder changes a test", only_own_tests)
+    proved require kept_only_own_tests
 
     only_own_invitations =
       invitations.all_changes(before.invitations, ((founder, _, _), _, _) => founder == tx.user_id)
-    tx.guard_rule("only its founder invites to a test", only_own_invitations)
+    kept_only_own_invitations =
+      tx.keeps_rule("only its founder invites to a test", only_own_invitations)
+    proved require kept_only_own_invitations
 
     tests_only_close = tests.all_changes(before.tests, (_, old_test, new_test) => {
       match (old_test, new_test) {
@@ -108,7 +112,9 @@ pub State is saved_state.Stored {
       }
     })
 
-    tx.guard_rule("a test keeps its grid, and never reopens", tests_only_close)
+    kept_tests_only_close =
+      tx.keeps_rule("a test keeps its grid, and never reopens", tests_only_close)
+    proved require kept_tests_only_close
 
     answers_are_sealed = answers.all_changes(
       before.answers,
@@ -122,11 +128,13 @@ pub State is saved_state.Stored {
       },
     )
 
-    tx.guard_rule(
-      "an answer is written by its prospect while the test is open, and removed only with the test",
+    kept_answers_are_sealed = tx.keeps_rule(
+      "only its prospect changes an answer, until the test closes",
       answers_are_sealed,
     )
+    proved require kept_answers_are_sealed
 
+    // A request may run into these, so they're checked and not proved.
     tx.guard_rule(
       "a founder's tests are within the quota",
       tests.count_under(tx.user_id) <= max_tests_per_founder,
