@@ -1,0 +1,98 @@
+#!/usr/bin/env python3
+"""Runs the largest test through the built server: 5,000 prospects and 1,000 price lists.
+
+The report is checked against a brute-force search, and has to be the same after a kill.
+"""
+import http.client
+import itertools
+import json
+import os
+import random
+import subprocess
+import time
+from collections import Counter
+from concurrent.futures import ThreadPoolExecutor
+from decimal import Decimal
+
+PLANS = ["basic", "standard", "premium"]
+PROSPECTS = 5_000
+TOP = 100_000_000  # The highest price, in cents.
+
+# The plans' prices don't overlap, so every list is in order. The limits are close enough to them
+# that prospects often switch plans, which is the slow case.
+GRID = [[TOP - 30_000 * (2 - tier) - 1_999 * step for step in range(10)] for tier in range(3)]
+rng = random.Random(1)
+ANSWERS = [[rng.randint(min(tier), max(tier)) for tier in GRID] for _ in range(PROSPECTS)]
+
+
+def start():
+    server = subprocess.Popen([os.environ["PROGRAM"]], stdout=subprocess.PIPE, stderr=log)
+    assert server.stdout.readline(), "the server didn't start"
+    return server
+
+
+def call(method, path, token=None, body=None):
+    headers = {"content-type": "application/json"}
+    if token:
+        headers["authorization"] = f"Bearer {token}"
+    connection = http.client.HTTPConnection("127.0.0.1", int(os.environ["PORT"]), timeout=60)
+    connection.request(method, path, body and json.dumps(body), headers)
+    reply = connection.getresponse()
+    text = reply.read()
+    connection.close()
+    return reply.status, text and json.loads(text, parse_float=Decimal)
+
+
+def ok(*request):
+    status, body = call(*request)
+    assert 200 <= status < 300, (request[:2], status, body)
+    return body
+
+
+def choice(limits, prices):
+    value, _, tier = min((prices[t] - limits[t], prices[t], t) for t in range(3))
+    return tier if value <= 0 else None
+
+
+def revenue(prices):
+    return sum(prices[t] for limits in ANSWERS if (t := choice(limits, prices)) is not None)
+
+
+def invite_and_answer(number):
+    token = ok("POST", f"{path}/invitations", founder, {"prospect": f"prospect {number}"})["token"]
+    ok("PUT", "/invitation/answer", token, {p: c / 100 for p, c in zip(PLANS, ANSWERS[number])})
+
+
+log = open("server.log", "w")
+server = start()
+try:
+    founder = ok("POST", "/join", None, {"name": "ann", "password": "a long password"})["token"]
+    grid = {plan: [cents / 100 for cents in tier] for plan, tier in zip(PLANS, GRID)}
+    new_test = {"title": "€" * 200, "description": "𝄞" * 4_000, "grid": grid}
+    path = "/tests/" + ok("POST", "/tests", founder, new_test)["id"]
+    with ThreadPoolExecutor(16) as pool:
+        list(pool.map(invite_and_answer, range(PROSPECTS)))
+    assert call("POST", f"{path}/invitations", founder, {"prospect": "one too many"})[0] == 409
+
+    ok("POST", f"{path}/close", founder)
+    began = time.monotonic()
+    report = ok("GET", f"{path}/report", founder)
+    print(f"the report took {time.monotonic() - began:.2f} s")
+
+    best = min(itertools.product(*GRID), key=lambda prices: (-revenue(prices), prices))
+    buyers = Counter(choice(limits, best) for limits in ANSWERS)
+    assert report["answers"] == PROSPECTS
+    assert [report["best"]["prices"][plan] * 100 for plan in PLANS] == list(best)
+    assert [report["best"]["buyers"][plan] for plan in PLANS] == [buyers[t] for t in range(3)]
+    assert report["best"]["revenue"] * 100 == revenue(best)
+
+    server.kill()
+    server.wait()
+    server = start()
+    assert ok("GET", f"{path}/report", founder) == report
+    ok("DELETE", path, founder)
+
+    server.terminate()
+    assert server.wait(30) == 0, "the server didn't stop cleanly"
+finally:
+    server.kill()
