@@ -257,6 +257,30 @@ test "an old session needs the password to delete the account" with scenarios {
   })
 }
 
+test "a founder who leaves ends their prospects' invitations" with scenarios {
+  with_server(() => {
+    ann = sign_up("ann")
+    pat = invite(ann, create_test(ann), "pat")
+    expect answer(pat, "1", "2", "3").status() == 204
+    expect ann.delete("/me").status() == 204
+    wait(1m)
+    expect pat.get("/invitation").status() == 401
+  })
+}
+
+test "an answer that races the test's deletion is accepted or cleanly refused" with scenarios {
+  with_server(() => {
+    ann = sign_up("ann")
+    path = create_test(ann)
+    pat = invite(ann, path, "pat")
+    statuses = simulate(only: [], () => tasks.map_index(2, i => {
+      if i == 0 { ann.delete(path).status() } else { answer(pat, "1", "2", "3").status() }
+    }))
+
+    expect statuses == [204, 204] or statuses == [204, 401]
+  })
+}
+
 // The next two tests find each route by themselves. If one of them can't make a request work, send
 // that route one here.
 fn set_up_customer(name: Str) -> Customer {
