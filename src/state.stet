@@ -71,13 +71,12 @@ pub fn State.prospect_with_token(self, token_hash: Str) -> Text? {
 
 pub const database = saved_state.Database<State>.new()
 
-// Deletes the tests of a founder who has left. The library calls it as that founder.
-pub fn State.remove_founder(edit self, edit tx: Tx, _founder: Str) {
-  // A new table won't compile until it's listed here.
-  State { tests: _, invitations: _, answers: _ } = self
-  _ = @tests.remove_range(:under(tx.user_id))
-  _ = @invitations.remove_range(:under(tx.user_id))
-  _ = @answers.remove_range(:under(tx.user_id))
+// Deletes one test of a founder who has left, so that other writers don't wait for them all. The
+// library calls it as that founder, until it returns false.
+pub fn State.remove_next_test(edit self, edit tx: Tx, _founder: Str) -> Bool {
+  [(_, id)] = @tests.all().under(tx.user_id).limit(1).keys() else return false
+  @remove_test((tx.user_id, id))
+  true
 }
 
 pub State is saved_state.Stored {

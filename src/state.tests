@@ -112,7 +112,8 @@ test "a founder who leaves takes their own rows, and nobody else's" {
   state.tests.put(("bo", "t"), sample)
   state.invite(("bo", "t"), "quinn")
   state.answer(("bo", "t"), "quinn", 10)
-  state.remove_founder(edit tx, "ann")
+  state.tests.put(("ann", "second"), sample)
+  while state.remove_next_test(edit tx, "ann") {}
   expect state.answers.all().keys() == [("bo", "t", "quinn")]
   expect state.invitations.all().keys() == [("bo", "t", "quinn")]
   expect state.tests.all().keys() == [("bo", "t")]
