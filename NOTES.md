@@ -23,3 +23,19 @@ SPEC.md is a short brief. These are the places where it's silent, and what was d
 5. No price list in our grid earns more than the one that we're told is best.
 6. Once our test closes it stays closed, and nobody can change its grid or its answers.
 7. Only we can see or change our tests.
+
+## Other rules
+- Of two plans with the same price that leave the same value, a prospect takes the lower tier.
+- Of lists that earn the same, the best has the lowest basic price, then standard, then premium.
+- A grid's prices may be in any order and may overlap between plans. Lists whose tiers are out of
+  order are skipped, and a grid that has no other is refused. A price may be 0.
+- A prospect gives all three limits, which needn't rise with the tier. They're never shown the grid.
+- A prospect can replace their answer until the close, but can't read it back, since the founders
+  may have kept the token.
+- A test has one invitation for each name, ignoring case and outer spaces. Inviting a name again
+  ends its old token and keeps its answer. A closed test takes no invitations.
+- A prospect who doesn't answer is left out of the report.
+- The same grid and answers always get the same report, resamples included.
+- A startup's founders share one account. It may have 100 tests and 20,000 invitations, with 5,000
+  in one test. A title or a prospect's name has up to 200 characters, and a description 4,000.
+- A report is worked out on each request, so many large ones at once may get 429.
