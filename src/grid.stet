@@ -20,6 +20,7 @@ pub fn Grid.price_lists(self) -> List<PriceList> {
 
   var lists = List<PriceList>()
   for i, basic in @basic {
+    // The lists so far are just those for the basic prices so far. The inner loops say the like.
     invariant every prices: PriceList {
       lists.has(prices) == (@offers(prices) and @basic[..i].has(prices.basic))
     }
