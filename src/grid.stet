@@ -45,7 +45,7 @@ pub fn Grid.price_lists(self) -> List<PriceList> {
                 and @premium[..k].has(prices.premium)))
         }
 
-        if basic <= standard <= premium { lists.push(PriceList { basic, standard, premium }) }
+        if basic <= standard <= premium { lists.push(PriceList(basic, standard, premium)) }
       }
     }
   }

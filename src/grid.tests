@@ -1,11 +1,7 @@
-fn list(basic: Price, standard: Price, premium: Price) -> PriceList {
-  PriceList { basic, standard, premium }
-}
-
 test "a higher tier may cost the same as a lower one, but never less" {
   grid = Grid { basic: [30, 10], standard: [30, 20], premium: [25, 30] }
   expect grid.price_lists()
-    == [list(10, 20, 25), list(10, 20, 30), list(10, 30, 30), list(30, 30, 30)]
+    == [PriceList(10, 20, 25), PriceList(10, 20, 30), PriceList(10, 30, 30), PriceList(30, 30, 30)]
 }
 
 test "a grid with no list in order has no best" {
@@ -21,7 +17,7 @@ test "the best list allows for prospects who switch plans" {
     Limits { basic: 18, standard: 25, premium: 55 },
   ]
 
-  expect grid.best(answers) == list(18, 30, 50)
+  expect grid.best(answers) == PriceList(18, 30, 50)
 }
 
 test "of lists that earn the same, the one with the lowest prices is best" {
@@ -31,6 +27,6 @@ test "of lists that earn the same, the one with the lowest prices is best" {
     Limits { basic: 20, standard: 0, premium: 0 },
   ]
 
-  expect grid.best(answers) == list(10, 30, 50)
-  expect grid.best([]) == list(10, 30, 50)
+  expect grid.best(answers) == PriceList(10, 30, 50)
+  expect grid.best([]) == PriceList(10, 30, 50)
 }

@@ -7,10 +7,24 @@ pub type Plan = basic | standard | premium
 pub type Money = Decimal(2)
 pub type Price = Money where 0 <= it <= 1_000_000
 
-pub data PriceList { basic: Price, standard: Price, premium: Price }
-  where basic <= standard <= premium
+pub type PriceList {
+  pub readonly basic: Price,
+  pub readonly standard: Price,
+  pub readonly premium: Price,
+}
+  // A higher tier is never priced below a lower one.
+  claim @basic <= @standard <= @premium
 
 pub PriceList is Json
+
+// Every caller has to prove the order. Tests and unproved builds have it checked as they run.
+pub fn PriceList.new(basic: Price, standard: Price, premium: Price) -> PriceList {
+  require basic <= standard <= premium
+  proved require basic <= standard <= premium
+  claim result.basic == basic and result.standard == standard and result.premium == premium
+
+  PriceList { basic, standard, premium }
+}
 
 pub fn PriceList.of_plan(self, plan: Plan) -> Price {
   match plan {

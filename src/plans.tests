@@ -1,4 +1,4 @@
-const listed = PriceList { basic: 10, standard: 20, premium: 40 }
+const listed = PriceList(10, 20, 40)
 
 fn buys(basic: Price, standard: Price, premium: Price) -> Plan? {
   choose(Limits { basic, standard, premium }, listed)
@@ -19,7 +19,7 @@ test "a tie goes to the cheaper plan, and at one price to the lower tier" {
   expect buys(15, 25, 45) == :basic
   expect buys(0, 25, 45) == :standard
 
-  flat = PriceList { basic: 10, standard: 10, premium: 10 }
+  flat = PriceList(10, 10, 10)
   expect choose(Limits { basic: 11, standard: 12, premium: 12 }, flat) == :standard
 }
 

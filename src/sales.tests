@@ -1,4 +1,4 @@
-const listed = PriceList { basic: 9.99, standard: 19.99, premium: 49.99 }
+const listed = PriceList(9.99, 19.99, 49.99)
 
 const five: List<Limits> = [
   Limits { basic: 20, standard: 25, premium: 55 },  // basic, or else standard by a tie

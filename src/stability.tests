@@ -1,7 +1,7 @@
 import ./plans { Price }
 import ./sales { count_buyers }
 
-fn basic_at(basic: Price) -> PriceList { PriceList { basic, standard: 100, premium: 100 } }
+fn basic_at(basic: Price) -> PriceList { PriceList(basic, 100, 100) }
 fn pays(basic: Price) -> Limits { Limits { basic, standard: 0, premium: 0 } }
 
 test "each resample draws as many answers as there are" {
