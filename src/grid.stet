@@ -17,6 +17,9 @@ pub spec fn Grid.offers(self, prices: PriceList) -> Bool {
 // one, with the lowest prices first. There may be none.
 pub fn Grid.price_lists(self) -> List<PriceList> {
   claim every prices: PriceList { result.has(prices) == @offers(prices) }
+  claim every later in 0..result.size {
+    every earlier in 0..later { result[earlier].is_no_higher_than(result[later]) }
+  }
 
   var lists = List<PriceList>()
   for i, basic in @basic {
@@ -60,6 +63,14 @@ pub fn Grid.best(self, answers: [Limits]) -> PriceList? {
     if @offers(other) {
       result is some(best)
         and cents_earned(answers, best, none) >= cents_earned(answers, other, none)
+    }
+  }
+
+  claim every other: PriceList {
+    if @offers(other)
+        and result is some(best)
+        and cents_earned(answers, other, none) == cents_earned(answers, best, none) {
+      best.is_no_higher_than(other)
     }
   }
 

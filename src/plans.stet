@@ -34,6 +34,13 @@ pub fn PriceList.of_plan(self, plan: Plan) -> Price {
   }
 }
 
+// Compares basic prices, then standard, then premium. That settles a tie between two lists.
+pub spec fn PriceList.is_no_higher_than(self, other: PriceList) -> Bool {
+  if @basic != other.basic { return @basic < other.basic }
+  if @standard != other.standard { return @standard < other.standard }
+  @premium <= other.premium
+}
+
 // A prospect's answer: the most that they'd pay for each plan. These needn't rise with the tier.
 pub data Limits { basic: Price, standard: Price, premium: Price }
 

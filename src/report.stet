@@ -64,6 +64,18 @@ pub fn make(grid: Grid, answers: [Limits]) -> Report {
     }
   }
 
+  // Of the lists that earn as much, it has the lowest prices.
+  claim every other: PriceList {
+    if grid.offers(other)
+        and result.best is some(best)
+        and cents_earned(answers, other, none) == best.revenue.units {
+      best.prices.is_no_higher_than(other)
+    }
+  }
+
+  // A list that earns nothing is never called best.
+  claim if result.best is some(best) { best.revenue > 0 }
+
   // The founders are never promised more than their prospects said they'd pay for one plan each.
   claim if result.best is some(best) {
     best.revenue.units <= answers.sum(limits => {
