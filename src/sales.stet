@@ -28,7 +28,7 @@ pub fn Buyers.revenue(self, prices: PriceList) -> Money {
   prices.basic * @basic + prices.standard * @standard + prices.premium * @premium
 }
 
-spec fn cents_paid(limits: Limits, prices: PriceList, withdrawn: Plan?) -> Int {
+pub spec fn cents_paid(limits: Limits, prices: PriceList, withdrawn: Plan?) -> Int {
   if choose(limits, prices, withdrawn) is some(plan) { prices.of_plan(plan).units } else { 0 }
 }
 
