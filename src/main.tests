@@ -161,6 +161,17 @@ test "the report comes once the test closes, and stays the same" with scenarios 
     expect report.int_at("best.plans.2.steals_from.basic") == 1
     expect report.json_at("best.plans.2.revenue_added") == "32.00"
     expect report.int_at("best.stability.resamples") == 1000
+
+    // Basic at 10 wins just if Quinn isn't drawn, which is one resample in four.
+    still_best = report.int_at("best.stability.still_best")
+    expect 750 - 41 <= still_best <= 750 + 41
+    expect report.json_at("best.stability.rivals")
+      == `[{"prices":{"basic":10.00,"standard":30.00,"premium":50.00},"wins":N}]`.replace(
+        "N",
+        "{1000 - still_best}",
+      )
+    expect report.json_at("best.stability.revenue_low") == "0.00"
+    expect report.json_at("best.stability.revenue_high") == "100.00"
     expect sign_up("bo").get("{path}/report").status() == 404
 
     kill()

@@ -57,6 +57,11 @@ pub fn make(grid: Grid, answers: [Limits]) -> Report {
     }
   }
 
+  // Its stability is measured on the whole grid and all of the answers.
+  claim if result.best is some(best) {
+    best.stability == stability.measure(grid, best.prices, answers)
+  }
+
   // No list in the grid would have earned more.
   claim every other: PriceList {
     if grid.offers(other) {
@@ -94,7 +99,7 @@ pub fn make(grid: Grid, answers: [Limits]) -> Report {
     buyers,
     revenue,
     plans: Plan.all.map(plan => effect_of(answers, prices, plan)),
-    stability: stability.measure(grid.price_lists(), prices, answers),
+    stability: stability.measure(grid, prices, answers),
   }
 
   Report { answers: answers.size, best }

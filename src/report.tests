@@ -25,6 +25,21 @@ test "no list is called best if none earns anything" {
   expect make(one_list, [says(9.99, 19.99, 49.99)]) == Report { answers: 1, best: none }
 }
 
+// Basic at 50 wins whenever the one big spender is drawn, which has a chance of 1 - (3/4)^4, or
+// 68.4%. Three standard errors of 1,000 resamples are 44. They're drawn three times or more in
+// 5.1% of resamples, which is about where the range ends.
+test "stability is measured on the whole grid, and on every answer" {
+  var answers = List.filled(4, says(10, 0, 0))
+  answers[each(0..4)] = says(50, 0, 0)
+  grid = Grid { basic: [10, 50], standard: [100], premium: [100] }
+  shaky = make(grid, answers).best?.stability else panic("there are sales")
+
+  expect 684 - 44 <= shaky.still_best <= 684 + 44
+  expect shaky.rivals.map(rival => (rival.prices.basic, Int(rival.wins)))
+    == [(10, 1000 - shaky.still_best)]
+  expect shaky.revenue_low == 0 and 100 <= shaky.revenue_high <= 150
+}
+
 // A plain model of SPEC.md, in whole dollars, which calls none of the code. The amounts are few so
 // that ties are common.
 type Dollars = Int where 0 <= it <= 5

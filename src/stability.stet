@@ -4,6 +4,7 @@ part proofs/stability
 
 import json { Json }
 import random
+import ./grid { Grid }
 import ./plans { choose, Limits, Money, Plan, PriceList }
 import ./sales { Buyers, cents_paid }
 
@@ -210,20 +211,51 @@ fn revenues(
   earned
 }
 
-// Sums up what each list `earned` in each resample. The list at `best` keeps a resample unless
-// another earns more, and of those the first wins a tie.
-fn summarize(lists: [PriceList], earned: [List<Money>], best: Size) -> Stability {
-  count = earned[best].size
-  var wins = List.filled(lists.size, Size(0))
-  for resample in 0..count {
-    var winner = best
-    for at in 0..lists.size {
-      if earned[at][resample] > earned[winner][resample] { winner = at }
+// Returns the position of the list that wins the resample, given what each `earned` in it. The list
+// at `best` keeps it unless another earns more, and of those the first wins a tie.
+fn winner(earned: [List<Money>], best: Size, resample: Size) -> Size {
+  proved require best < earned.size and every row in earned { resample < row.size }
+  claim is_winner(earned, best, result, resample)
+
+  var leader = best
+  for at in 0..earned.size {
+    invariant leader < earned.size and earned[best][resample] <= earned[leader][resample]
+    invariant leader == best or (leader < at and earned[best][resample] < earned[leader][resample])
+    invariant every other in 0..at {
+      earned[other][resample] <= earned[leader][resample]
+        and if leader != best and other < leader {
+          earned[other][resample] < earned[leader][resample]
+        }
     }
 
-    wins[winner] += 1
+    if earned[at][resample] > earned[leader][resample] { leader = at }
   }
 
+  leader
+}
+
+// Returns how many resamples each list wins.
+fn count_wins(earned: [List<Money>], best: Size) -> List<Size> {
+  proved require is_table(earned, best)
+  claim result.size == earned.size
+  claim every at in 0..earned.size {
+    result[at] == wins_among(earned, best, at, earned[best].size)
+  }
+
+  var wins = List.filled(earned.size, Size(0))
+  for resample in 0..earned[best].size {
+    invariant wins.size == earned.size
+    invariant every at in 0..earned.size { wins[at] == wins_among(earned, best, at, resample) }
+
+    won = winner(earned, best, resample)
+    prove every at in 0..earned.size { is_winner(earned, best, at, resample) == (at == won) }
+    wins[won] += 1
+  }
+
+  wins
+}
+
+fn top_rivals(lists: [PriceList], wins: [Size], best: Size) -> List<Rival> {
   var rivals = List<Rival>()
   for at, prices in lists {
     if at != best and wins[at] > 0 { rivals.push(Rival { prices, wins: wins[at] }) }
@@ -231,21 +263,96 @@ fn summarize(lists: [PriceList], earned: [List<Money>], best: Size) -> Stability
 
   rivals.sort_by(rival => -rival.wins)
   rivals.truncate(max_rivals)
-  (ranked, tail) = (earned[best].sorted(), count / 20)
+  rivals
+}
+
+// Returns the lowest and highest amounts once 5% are left out at each end.
+fn middle_range(amounts: [Money]) -> (Money, Money) {
+  claim amounts.count(it => it < result.0)
+    <= amounts.size / 20
+    < amounts.count(it => it <= result.0)
+  claim amounts.count(it => it > result.1)
+    <= amounts.size / 20
+    < amounts.count(it => it >= result.1)
+
+  (ranked, tail) = (amounts.sorted(), amounts.size / 20)
+  proof counts_around(ranked, tail)
+  proof counts_around(ranked, ranked.size - 1 - tail)
+  (ranked[tail], ranked[ranked.size - 1 - tail])
+}
+
+// Sums up what each list `earned` in each resample.
+fn summarize(lists: [PriceList], earned: [List<Money>], best: Size) -> Stability {
+  proved require is_table(earned, best)
+
+  wins = count_wins(earned, best)
+  (revenue_low, revenue_high) = middle_range(earned[best])
   Stability {
-    resamples: count,
+    resamples: earned[best].size,
     still_best: wins[best],
-    revenue_low: ranked[tail],
-    revenue_high: ranked[count - 1 - tail],
-    rivals,
+    revenue_low,
+    revenue_high,
+    rivals: top_rivals(lists, wins, best),
   }
 }
 
-pub fn measure(lists: [PriceList], best: PriceList, answers: [Limits]) -> Stability {
-  require lists.has(best)
+// Sorted, so that the order in which prospects were invited makes no difference.
+fn in_order(answers: [Limits]) -> List<Limits> {
+  claim is_permutation(result, answers) and result.size == answers.size
 
-  // Sorted, so that the order in which prospects were invited makes no difference.
-  ordered = answers.sorted_by(limits => (limits.basic, limits.standard, limits.premium))
-  earned = revenues(lists, ordered, draw(ordered.size, resamples), resamples)
-  summarize(lists, earned, lists.find(best) else panic("the best list is one of the lists"))
+  answers.sorted_by(limits => (limits.basic, limits.standard, limits.premium))
+}
+
+// The number of resamples in which no list of the grid earns more than these prices.
+spec fn times_unbeaten(grid: Grid, answers: [Limits], draws: [Counts], prices: PriceList) -> Int {
+  range_list(0, resamples).count(resample => is_unbeaten(grid, answers, draws, prices, resample))
+}
+
+spec fn is_unbeaten(
+  grid: Grid,
+  answers: [Limits],
+  draws: [Counts],
+  prices: PriceList,
+  resample: Int,
+) -> Bool {
+  every other: PriceList {
+    if grid.offers(other) {
+      cents_in_resample(answers, draws, other, resample)
+        <= cents_in_resample(answers, draws, prices, resample)
+    }
+  }
+}
+
+spec fn cents_in_each(answers: [Limits], draws: [Counts], prices: PriceList) -> [Int] {
+  range_list(0, resamples).map(resample => cents_in_resample(answers, draws, prices, resample))
+}
+
+pub fn measure(grid: Grid, best: PriceList, answers: [Limits]) -> Stability {
+  proved require grid.offers(best)
+
+  // Every figure is about the whole grid, on resamples of all the answers.
+  spec sample = in_order(answers)
+  spec draws = draw(answers.size, resamples)
+  claim result.resamples == 1_000
+  claim result.still_best == times_unbeaten(grid, sample, draws, best)
+
+  // The range leaves out the best list's 50 lowest revenues and its 50 highest.
+  spec cents = cents_in_each(sample, draws, best)
+  claim cents.count(it => it < result.revenue_low.units)
+    <= 50
+    < cents.count(it => it <= result.revenue_low.units)
+  claim cents.count(it => it > result.revenue_high.units)
+    <= 50
+    < cents.count(it => it >= result.revenue_high.units)
+
+  lists = grid.price_lists()
+  earned = revenues(lists, in_order(answers), draw(answers.size, resamples), resamples)
+  best_at = lists.find(best) else panic("the grid offers the best list")
+  prove every resample in 0..resamples {
+    is_winner(earned, best_at, best_at, resample)
+      == is_unbeaten(grid, sample, draws, best, resample)
+  }
+
+  prove cents == earned[best_at].map(it => it.units)
+  summarize(lists, earned, best_at)
 }

@@ -1,13 +1,24 @@
+import ./grid { Candidates }
 import ./plans { Price }
 import ./sales { count_buyers }
 
 fn basic_at(basic: Price) -> PriceList { PriceList(basic, 100, 100) }
+fn grid_of(basic: Candidates) -> Grid { Grid { basic, standard: [100], premium: [100] } }
 fn pays(basic: Price) -> Limits { Limits { basic, standard: 0, premium: 0 } }
 
 test "each resample draws as many answers as there are" {
   prospects = each(0, 1, 2, 50)
   draws = draw(prospects, 20)
   for resample in 0..20 { expect draws.sum(drawn => Int(drawn[resample])) == prospects }
+}
+
+// The proofs take the draws as given. In 1,000 resamples of 10, a prospect is drawn 1,000 times on
+// average, and left out of 349 resamples. Four standard errors are 120 and 60.
+test "every prospect is as likely to be drawn, and is put back" {
+  for drawn in draw(10, 1_000) {
+    expect 1_000 - 120 <= drawn.sum(times => Int(times)) <= 1_000 + 120
+    expect 349 - 60 <= drawn.count(times => times == 0) <= 349 + 60
+  }
 }
 
 test "the running tally agrees with counting each resample afresh" (
@@ -49,7 +60,7 @@ test "the revenue range leaves out 5% of the resamples at each end" {
 }
 
 test "prospects who all agree give a perfectly steady answer" {
-  expect measure([basic_at(5), basic_at(10)], basic_at(10), List.filled(7, pays(10))) == Stability {
+  expect measure(grid_of([5, 10]), basic_at(10), List.filled(7, pays(10))) == Stability {
     resamples: 1000,
     still_best: 1000,
     revenue_low: 70,
@@ -61,10 +72,10 @@ test "prospects who all agree give a perfectly steady answer" {
 // The higher price wins whenever the one big spender is drawn, which has a chance of 1 - (3/4)^4,
 // or 68.4%. Three standard errors of 1,000 resamples are 44.
 test "an answer that rests on one prospect is as shaky as the odds say" {
-  (lists, answers) = ([basic_at(10), basic_at(50)], [pays(10), pays(50), pays(10), pays(10)])
-  shaky = measure(lists, basic_at(50), answers)
+  (grid, answers) = (grid_of([10, 50]), [pays(10), pays(50), pays(10), pays(10)])
+  shaky = measure(grid, basic_at(50), answers)
   expect 684 - 44 <= shaky.still_best <= 684 + 44
   expect shaky.rivals == [Rival { prices: basic_at(10), wins: 1000 - shaky.still_best }]
   expect shaky.revenue_low == 0
-  expect measure(lists, basic_at(50), answers.reversed()) == shaky
+  expect measure(grid, basic_at(50), answers.reversed()) == shaky
 }

@@ -86,6 +86,11 @@ try:
     assert [report["best"]["buyers"][plan] for plan in PLANS] == [buyers[t] for t in range(3)]
     assert report["best"]["revenue"] * 100 == revenue(best)
 
+    # At that list they all buy one plan, so every resample of 5,000 earns the same.
+    assert len(buyers) == 1
+    stability = report["best"]["stability"]
+    assert stability["revenue_low"] == stability["revenue_high"] == report["best"]["revenue"]
+
     server.kill()
     server.wait()
     server = start()

@@ -77,3 +77,41 @@ proof fn buyers_times_prices(
     }
   }
 }
+
+// True if `earned` has a row for the best list, and every row has as many resamples.
+spec fn is_table(earned: [List<Money>], best: Int) -> Bool {
+  0 <= best < earned.size and every row in earned { row.size == earned[best].size }
+}
+
+spec fn cents_at(earned: [List<Money>], at: Int, resample: Int) -> Int {
+  row = earned.get(at) else return 0
+  row.get(resample)?.units else 0
+}
+
+spec fn is_winner(earned: [List<Money>], best: Int, at: Int, resample: Int) -> Bool {
+  0 <= at < earned.size and every other in 0..earned.size {
+    if at != best and (other == best or other < at) {
+      cents_at(earned, other, resample) < cents_at(earned, at, resample)
+    } else {
+      cents_at(earned, other, resample) <= cents_at(earned, at, resample)
+    }
+  }
+}
+
+// How many of the first `count` resamples the list at `at` wins.
+spec fn wins_among(earned: [List<Money>], best: Int, at: Int, count: Int) -> Int {
+  range_list(0, count).count(resample => is_winner(earned, best, at, resample))
+}
+
+proof fn counts_around(ranked: [Money], at: Int) {
+  require every later in 0..ranked.size {
+    every earlier in 0..later { ranked[earlier] <= ranked[later] }
+  }
+
+  claim if 0 <= at < ranked.size {
+    ranked.count(it => it < ranked[at]) <= at < ranked.count(it => it <= ranked[at])
+      and ranked.count(it => it > ranked[at])
+        <= ranked.size - 1 - at
+        < ranked.count(it => it >= ranked[at])
+  }
+}
