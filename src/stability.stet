@@ -256,8 +256,41 @@ fn count_wins(earned: [List<Money>], best: Size) -> List<Size> {
 }
 
 fn top_rivals(lists: [PriceList], wins: [Size], best: Size) -> List<Rival> {
+  proved require wins.size == lists.size
+  claim result.size <= 5
+  claim if winners_differ(lists, wins, best) { are_distinct(result) }
+  claim every rival in result {
+    any at in 0..lists.size {
+      at != best and wins[at] > 0 and rival.prices == lists[at] and rival.wins == wins[at]
+    }
+  }
+
+  claim every later in 0..result.size {
+    every earlier in 0..later { result[earlier].wins >= result[later].wins }
+  }
+
+  claim every at in 0..lists.size {
+    if at != best and wins[at] > 0 {
+      result.any(rival => rival.prices == lists[at])
+        or (result.size == 5 and wins[at] <= result[4].wins)
+    }
+  }
+
   var rivals = List<Rival>()
   for at, prices in lists {
+    invariant if winners_differ(lists, wins, best) { are_distinct(rivals) }
+    invariant every rival in rivals {
+      any done in 0..at {
+        done != best and wins[done] > 0 and rival.prices == lists[done] and rival.wins == wins[done]
+      }
+    }
+
+    invariant every done in 0..at {
+      if done != best and wins[done] > 0 {
+        rivals.has(Rival { prices: lists[done], wins: wins[done] })
+      }
+    }
+
     if at != best and wins[at] > 0 { rivals.push(Rival { prices, wins: wins[at] }) }
   }
 
@@ -283,7 +316,7 @@ fn middle_range(amounts: [Money]) -> (Money, Money) {
 
 // Sums up what each list `earned` in each resample.
 fn summarize(lists: [PriceList], earned: [List<Money>], best: Size) -> Stability {
-  proved require is_table(earned, best)
+  proved require is_table(earned, best) and lists.size == earned.size
 
   wins = count_wins(earned, best)
   (revenue_low, revenue_high) = middle_range(earned[best])
@@ -323,6 +356,43 @@ spec fn is_unbeaten(
   }
 }
 
+// The number of resamples that these prices take from the best list. They have to earn more than
+// it, and be the lowest of the lists that earn most.
+spec fn times_won(
+  grid: Grid,
+  answers: [Limits],
+  draws: [Counts],
+  best: PriceList,
+  prices: PriceList,
+) -> Int {
+  range_list(0, resamples)
+    .count(resample => takes_resample(grid, answers, draws, best, prices, resample))
+}
+
+spec fn takes_resample(
+  grid: Grid,
+  answers: [Limits],
+  draws: [Counts],
+  best: PriceList,
+  prices: PriceList,
+  resample: Int,
+) -> Bool {
+  cents = cents_in_resample(answers, draws, prices, resample)
+  cents > cents_in_resample(answers, draws, best, resample)
+    and is_unbeaten(grid, answers, draws, prices, resample)
+    and every other: PriceList {
+      if grid.offers(other) and cents_in_resample(answers, draws, other, resample) == cents {
+        prices.is_no_higher_than(other)
+      }
+    }
+}
+
+spec fn are_distinct(rivals: [Rival]) -> Bool {
+  every later in 0..rivals.size {
+    every earlier in 0..later { rivals[earlier].prices != rivals[later].prices }
+  }
+}
+
 spec fn cents_in_each(answers: [Limits], draws: [Counts], prices: PriceList) -> [Int] {
   range_list(0, resamples).map(resample => cents_in_resample(answers, draws, prices, resample))
 }
@@ -345,6 +415,23 @@ pub fn measure(grid: Grid, best: PriceList, answers: [Limits]) -> Stability {
     <= 50
     < cents.count(it => it >= result.revenue_high.units)
 
+  // The rivals are the five lists that won most often, or all that won if there are fewer.
+  claim result.rivals.size <= 5 and are_distinct(result.rivals)
+  claim every rival in result.rivals {
+    grid.offers(rival.prices)
+      and 0 < rival.wins == times_won(grid, sample, draws, best, rival.prices)
+  }
+
+  claim every later in 0..result.rivals.size {
+    every earlier in 0..later { result.rivals[earlier].wins >= result.rivals[later].wins }
+  }
+
+  claim every other: PriceList {
+    if grid.offers(other) and not result.rivals.any(rival => rival.prices == other) {
+      times_won(grid, sample, draws, best, other) <= (result.rivals.get(4)?.wins else 0)
+    }
+  }
+
   lists = grid.price_lists()
   earned = revenues(lists, in_order(answers), draw(answers.size, resamples), resamples)
   best_at = lists.find(best) else panic("the grid offers the best list")
@@ -353,6 +440,20 @@ pub fn measure(grid: Grid, best: PriceList, answers: [Limits]) -> Stability {
       == is_unbeaten(grid, sample, draws, best, resample)
   }
 
+  prove every at in 0..lists.size {
+    if at != best_at {
+      wins_among(earned, best_at, at, resamples)
+        == if lists.find(lists[at]) == at {
+          times_won(grid, sample, draws, best, lists[at])
+        } else {
+          0
+        }
+    }
+  } by {
+    wins_of_a_rival(grid, sample, draws, lists, earned, best_at, at)
+  }
+
+  prove times_won(grid, sample, draws, best, best) == 0
   prove cents == earned[best_at].map(it => it.units)
   summarize(lists, earned, best_at)
 }

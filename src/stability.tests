@@ -79,3 +79,9 @@ test "an answer that rests on one prospect is as shaky as the odds say" {
   expect shaky.revenue_low == 0
   expect measure(grid, basic_at(50), answers.reversed()) == shaky
 }
+
+test "a price that the grid repeats isn't its own rival, and doesn't split a rival's wins" {
+  answers = [pays(10), pays(50), pays(10), pays(10)]
+  expect measure(grid_of([50, 10, 50, 10]), basic_at(50), answers)
+    == measure(grid_of([10, 50]), basic_at(50), answers)
+}
