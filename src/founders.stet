@@ -84,12 +84,14 @@ fn invite(caller: SignedIn<Text>, request: Request, id: Str, invitee: Invitee) -
   response = database.write(request, caller, (state, tx) => {
     access.check_open(access.own_test(state, tx.user_id, id))
     name = (tx.user_id, id, unicode.name_key(invitation.name))
-    prospect = match state.invitations.find(it => it.name, name) {
-      some(((_, _, known), _)) => known
-      none => "prospect:{tx.new_id()}"
+    match state.invitations.find(it => it.name, name) {
+      some((known, _)) => state.invitations.put(known, invitation)
+      none => {
+        prospect = "prospect:{tx.new_id()}"
+        state.invitations.insert((tx.user_id, id, prospect), invitation)
+      }
     }
 
-    state.invitations.put((tx.user_id, id, prospect), invitation)
     Created(invitee).respond()
   })
 

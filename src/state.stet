@@ -133,6 +133,41 @@ pub State is saved_state.Stored {
     )
     proved require kept_answers_are_sealed
 
+    // The next three rules, with the unique index on names, give each name one answer in a test.
+    only_invited_answer = answers.all_changes(
+      before.answers,
+      (key, _, answer) => answer is none or invitations.has(key),
+    )
+    kept_only_invited_answer =
+      tx.keeps_rule("only those invited to a test answer it", only_invited_answer)
+    proved require kept_only_invited_answer
+
+    invitations_last = invitations.all_changes(
+      before.invitations,
+      ((founder, test_id, _), old_one, new_one) => {
+        match new_one {
+          some(now) => tests.get((founder, test_id))?.status == :open
+            and (old_one is not some(was)
+              or unicode.name_key(now.name) == unicode.name_key(was.name))
+          none => not tests.has((founder, test_id))
+        }
+      },
+    )
+    kept_invitations_last = tx.keeps_rule(
+      "an invitation is made while its test is open, keeps its name, and goes only with the test",
+      invitations_last,
+    )
+    proved require kept_invitations_last
+
+    nothing_left_behind = tests.all_changes(before.tests, (key, _, price_test) => {
+      price_test is not none
+        or (invitations.count_under(key) == 0 and answers.count_under(key) == 0)
+    })
+
+    kept_nothing_left_behind =
+      tx.keeps_rule("a deleted test leaves no invitations or answers", nothing_left_behind)
+    proved require kept_nothing_left_behind
+
     // A request may run into these, so they're checked and not proved.
     tx.guard_rule(
       "a founder's tests are within the quota",

@@ -88,6 +88,38 @@ test "an answer is removed only with its test" {
   expect not closed.allows(each("ann", "pat"), state => state.answers.remove(("ann", "t", "pat")))
 }
 
+test "only someone who was invited to a test answers it" {
+  var open = with_open_test()
+  open.tests.put(("ann", "other"), sample)
+  open.invite(("ann", "other"), "quinn")
+  expect open.allows("quinn", state => state.answer(("ann", "other"), "quinn", 20))
+
+  who = each("ann", "quinn", "stranger")
+  expect not open.allows(who, state => state.answer(anns_test, who, 20))
+}
+
+test "an invitation is made only while its test is open" {
+  expect not with_closed_test().allows("ann", state => state.invite(anns_test, "quinn"))
+  expect not with_open_test().allows("ann", state => state.invite(("ann", "missing"), "quinn"))
+}
+
+// Otherwise Pat could be invited afresh, and answer a second time.
+test "an invitation keeps its name, and is removed only with its test" {
+  open = with_open_test()
+  pat: ProspectKey = ("ann", "t", "pat")
+  (name, expected) = each((" PAT", true), ("quinn", false))
+  renewed = Invitation { name, token_hash: "new" }
+  expect open.allows("ann", state => state.invitations.put(pat, renewed)) == expected
+  expect not open.allows("ann", state => state.invitations.remove(pat))
+}
+
+test "a test isn't deleted without its invitations and its answers" {
+  expect not with_open_test().allows("ann", state => {
+    state.tests.remove(anns_test)
+    if each(true, false) { state.invitations.clear() } else { state.answers.clear() }
+  })
+}
+
 test "deleting a test leaves nothing of it behind" {
   var state = with_closed_test()
   state.remove_test(anns_test)
