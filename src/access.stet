@@ -1,12 +1,15 @@
 // Who may see what.
 import error
-import server/http { SignedIn }
-import server/private_rows
-import ./plans { Limits }
 import ./state { PriceTest, ProspectKey, State }
 
 // Another founder's test gets 404, as if it didn't exist.
 pub fn own_test(state: State, founder: Str, id: Str) -> PriceTest {
+  claim if state.tests.row((founder, id)) is some(stored) {
+    succeeds and result == stored
+  } else {
+    fails
+  }
+
   error.found(state.tests.get((founder, id)))
 }
 
@@ -20,20 +23,4 @@ pub fn check_open(price_test: PriceTest) {
   if price_test.status is :closed {
     fail error.conflict("This test has closed.", code: "test_closed")
   }
-}
-
-// The only way to look inside answers, as a claim in main.stet makes sure.
-pub fn unseal_answers(state: State, founder: SignedIn<Text>, id: Str) -> List<Limits> {
-  claim before private_rows.read_as(opened) {
-    opened == id and state.tests.row((founder.id, id))?.status == :closed
-  }
-
-  if own_test(state, founder.id, id).status is :open {
-    fail error.conflict("The answers are sealed until the test closes.", code: "test_open")
-  }
-
-  reader = private_rows.read_as(id)
-  state.answers.all().under((founder.id, id)).values().map(sealed => {
-    sealed.read(reader) else panic("an answer's owner is its test")
-  })
 }

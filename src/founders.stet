@@ -111,7 +111,7 @@ data ReportReply is Json { title: Text, report: format.Flat<Report> }
 
 fn show_report(caller: SignedIn<Text>, request: Request, id: Str) -> ReportReply {
   database.read(request, state => {
-    answers = access.unseal_answers(state, caller, id)
+    answers = state.unseal_answers(caller, id)
     PriceTest { title, grid, .. } = access.own_test(state, caller.id, id)
     ReportReply { title, report: format.Flat(report.make(grid, answers)) }
   })

@@ -10,14 +10,13 @@ import server/http
 import server/members
 import server/private_rows
 import server/saved_state
-import ./access
 import ./accounts
 import ./founders
 import ./prospects
 import ./state { database }
 
 // A stored answer can be read only for the founder of its test, once that has closed.
-claim never uses private_rows.read_as except [access.unseal_answers]
+claim never uses private_rows.read_as except [state.State.unseal_answers]
 claim never uses private_rows.Private.read_for_index
 
 fn add_routes(edit router: http.Router<Text>) {

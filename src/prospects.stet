@@ -6,7 +6,6 @@ import codec
 import json { Json }
 import server/auth
 import server/http { Request, SignedIn }
-import server/private_rows { Private }
 import server/rules
 import server/verbs { Verbs }
 import ./access
@@ -50,8 +49,7 @@ data Answer is Json { basic: Price, standard: Price, premium: Price }
 fn answer(caller: SignedIn<Text>, given: Answer) {
   limits = Limits { basic: given.basic, standard: given.standard, premium: given.premium }
   database.change(rules.caller(caller), (state, tx) => {
-    ((founder, test_id, _), price_test) = access.invitation(state, tx.user_id)
-    access.check_open(price_test)
-    state.answers.put((founder, test_id, tx.user_id), Private(test_id, limits))
+    (key, _) = access.invitation(state, tx.user_id)
+    state.save_answer(key, limits)
   })
 }

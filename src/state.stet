@@ -1,9 +1,13 @@
 // The stored data, and the rules that every change to it has to pass.
+part answers
+
 import error
 import unicode
+import server/http { SignedIn }
 import server/private_rows { Private }
 import server/saved_state { Tx }
 import server/store
+import ./access
 import ./grid { Grid }
 import ./plans { Limits }
 
@@ -50,8 +54,9 @@ pub type State {
   pub invitations: store.Table<ProspectKey, Invitation, store.InMemory, InvitationIndexes> =
     store.Table(),
 
-  // An answer's `owner` is its test's id. Only access.stet can look inside one.
-  pub answers: store.Table<ProspectKey, Private<Limits>> = store.Table(),
+  // An answer's `owner` is its test's id. The table is private, so that no route can even count
+  // it. They go through answers.stet.
+  answers: store.Table<ProspectKey, Private<Limits>> = store.Table(),
 }
 
 pub State is store.Tables
