@@ -15,6 +15,16 @@ pub fn own_test(state: State, founder: Str, id: Str) -> PriceTest {
 
 // Returns the prospect's key, and the one test that they were invited to.
 pub fn invitation(state: State, prospect: Str) -> (ProspectKey, PriceTest) {
+  claim every key: ProspectKey {
+    if key.2 == prospect and state.invitations.row(key) is not none { succeeds }
+  }
+
+  claim if succeeds {
+    (result.0).2 == prospect
+      and state.invitations.row(result.0) is not none
+      and state.tests.row(((result.0).0, (result.0).1)) == result.1
+  }
+
   (key, _) = error.found(state.invitations.find(it => it.prospect, prospect))
   (key, state.tests.get((key.0, key.1)) else panic("an invitation is deleted with its test"))
 }

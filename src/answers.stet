@@ -1,12 +1,16 @@
 // The only ways that a route can save or read answers.
 part of state
 
+pub spec fn State.has_answer(self, key: ProspectKey, limits: Limits) -> Bool {
+  @answers.row(key) == Private(key.1, limits)
+}
+
 // A later answer replaces an earlier one.
 pub fn State.save_answer(edit self, key: ProspectKey, limits: Limits) {
   // An open test always takes it. It's saved as it was given, and nobody else's changes.
   claim succeeds == ((old self).tests.row((key.0, key.1))?.status == :open)
   claim if succeeds {
-    @answers.row(key) == Private(key.1, limits) and @answers.differs_only_at(old @answers, key)
+    @has_answer(key, limits) and @answers.differs_only_at(old @answers, key)
   }
 
   (founder, test_id, _) = key
@@ -34,8 +38,7 @@ pub fn State.unseal_answers(self, founder: SignedIn<Text>, id: Str) -> List<Limi
   // It has each of the test's answers once, just as it was saved.
   spec keys = @answer_keys(founder.id, id)
   claim if succeeds {
-    result.size == keys.size
-      and every at, key in keys { @answers.row(key) == Private(id, result[at]) }
+    result.size == keys.size and every at, key in keys { @has_answer(key, result[at]) }
   }
 
   if access.own_test(self, founder.id, id).status is :open {

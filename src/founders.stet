@@ -1,4 +1,5 @@
-// The routes by which founders run their tests.
+// The routes by which founders run their tests. Each handler passes the stored data to a plain
+// function, which proofs can see into, so put any new logic there.
 import codec
 import error
 import format
@@ -10,7 +11,7 @@ import server/verbs { Verbs }
 import ./access
 import ./grid { Grid }
 import ./report { Report }
-import ./state { database, Description, Invitation, PriceTest, ProspectName, Status, Title }
+import ./state { database, Description, Invitation, PriceTest, ProspectName, State, Status, Title }
 
 pub fn add_routes(edit router: http.Router<Text>) {
   router.write("POST /tests", create)
@@ -27,7 +28,7 @@ pub fn add_routes(edit router: http.Router<Text>) {
   )
 }
 
-data TestReply is Json { id: Text, title: Text, description: Text, grid: Grid, status: Status }
+pub data TestReply is Json { id: Text, title: Text, description: Text, grid: Grid, status: Status }
 
 fn test_reply(id: Str, price_test: PriceTest) -> TestReply {
   TestReply {
@@ -39,80 +40,132 @@ fn test_reply(id: Str, price_test: PriceTest) -> TestReply {
   }
 }
 
-data NewTest is Json { title: Title, description: Description = "", grid: Grid }
+pub data NewTest is Json { title: Title, description: Description = "", grid: Grid }
 
 fn create(caller: SignedIn<Text>, request: Request, new: NewTest) -> Response {
   lowest = new.grid.price_lists().first()
   _ = error.check_field("grid", lowest, "must allow basic <= standard <= premium")
   database.write(request, caller, (state, tx) => {
     id = tx.new_id()
-    price_test = PriceTest { title: new.title, description: new.description, grid: new.grid }
-    state.tests.insert((tx.user_id, id), price_test)
-    Created(test_reply(id, price_test)).respond()
+    add_test(edit state, tx.user_id, id, new)
   })
 }
 
-data TestsReply is Json { tests: List<TestReply> }
+pub fn add_test(edit state: State, founder: Str, id: Str, new: NewTest) -> Response {
+  claim state.tests.row((founder, id)) is some(added)
+    and added.grid == new.grid
+    and added.status is :open
+
+  price_test = PriceTest { title: new.title, description: new.description, grid: new.grid }
+  state.tests.insert((founder, id), price_test)
+  Created(test_reply(id, price_test)).respond()
+}
+
+pub data TestsReply is Json { tests: List<TestReply> }
+
+fn list(caller: SignedIn<Text>, request: Request) -> TestsReply {
+  database.read(request, state => list_tests(state, caller.id))
+}
 
 // The quota keeps this list short enough to send whole.
-fn list(caller: SignedIn<Text>, request: Request) -> TestsReply {
-  database.read(request, state => {
-    rows = state.tests.all().under(caller.id).to_list()
-    TestsReply { tests: rows.map(((key, price_test)) => test_reply(key.1, price_test)) }
-  })
+pub fn list_tests(state: State, founder: Str) -> TestsReply {
+  // It shows nobody else's.
+  claim every shown in result.tests {
+    state.tests.row((founder, shown.id)) is some(own) and shown == test_reply(shown.id, own)
+  }
+
+  rows = state.tests.all().under(founder).to_list()
+  TestsReply { tests: rows.map(((key, price_test)) => test_reply(key.1, price_test)) }
 }
 
 fn show(caller: SignedIn<Text>, request: Request, id: Str) -> TestReply {
-  database.read(request, state => test_reply(id, access.own_test(state, caller.id, id)))
+  database.read(request, state => show_test(state, caller.id, id))
+}
+
+pub fn show_test(state: State, founder: Str, id: Str) -> TestReply {
+  claim if state.tests.row((founder, id)) is some(own) {
+    succeeds and result == test_reply(id, own)
+  } else {
+    fails
+  }
+
+  test_reply(id, access.own_test(state, founder, id))
 }
 
 fn delete(caller: SignedIn<Text>, request: Request, id: Str) -> Response {
-  database.write(request, caller, (state, tx) => {
-    _ = access.own_test(state, tx.user_id, id)
-    state.remove_test((tx.user_id, id))
-    http.empty(204)
-  })
+  database.write(request, caller, (state, tx) => delete_test(edit state, tx.user_id, id))
+}
+
+pub fn delete_test(edit state: State, founder: Str, id: Str) -> Response {
+  _ = access.own_test(state, founder, id)
+  state.remove_test((founder, id))
+  http.empty(204)
 }
 
 data Invitee is Json { prospect: ProspectName }
 
-// Inviting a name again replaces its token and keeps its id, so that the prospect still counts
-// once.
 fn invite(caller: SignedIn<Text>, request: Request, id: Str, invitee: Invitee) -> Response {
   token = auth.new_prefixed_token("invite_")
   invitation = Invitation { name: invitee.prospect, token_hash: codec.hex(token.hash) }
   response = database.write(request, caller, (state, tx) => {
-    access.check_open(access.own_test(state, tx.user_id, id))
-    name = (tx.user_id, id, unicode.name_key(invitation.name))
-    match state.invitations.find(it => it.name, name) {
-      some((known, _)) => state.invitations.put(known, invitation)
-      none => {
-        prospect = "prospect:{tx.new_id()}"
-        state.invitations.insert((tx.user_id, id, prospect), invitation)
-      }
-    }
-
-    Created(invitee).respond()
+    new_id = tx.new_id()
+    add_invitation(edit state, tx.user_id, id, invitation, new_id)
   })
 
   response.with_token("token", token)
 }
 
-// Closing a closed test changes nothing.
-fn close(caller: SignedIn<Text>, request: Request, id: Str) -> Response {
-  database.write(request, caller, (state, tx) => {
-    closed = PriceTest { ..access.own_test(state, tx.user_id, id), status: :closed }
-    state.tests.put((tx.user_id, id), closed)
-    http.json_of(200, test_reply(id, closed))
-  })
+// Inviting a name again replaces its token and keeps its id, so that the prospect still counts
+// once. Only a new name gets `new_id`.
+pub fn add_invitation(
+  edit state: State,
+  founder: Str,
+  id: Str,
+  invitation: Invitation,
+  new_id: Str,
+) -> Response {
+  access.check_open(access.own_test(state, founder, id))
+  name = (founder, id, unicode.name_key(invitation.name))
+  match state.invitations.find(it => it.name, name) {
+    some((known, _)) => state.invitations.put(known, invitation)
+    none => state.invitations.insert((founder, id, "prospect:{new_id}"), invitation)
+  }
+
+  Created(Invitee { prospect: invitation.name }).respond()
 }
 
-data ReportReply is Json { title: Text, report: format.Flat<Report> }
+fn close(caller: SignedIn<Text>, request: Request, id: Str) -> Response {
+  database.write(request, caller, (state, tx) => close_test(edit state, tx.user_id, id))
+}
+
+// Closing a closed test changes nothing.
+pub fn close_test(edit state: State, founder: Str, id: Str) -> Response {
+  claim succeeds == ((old state).tests.row((founder, id)) is not none)
+  claim if succeeds {
+    state.tests.row((founder, id))?.status == :closed
+      and state.tests.differs_only_at(old state.tests, (founder, id))
+  }
+
+  closed = PriceTest { ..access.own_test(state, founder, id), status: :closed }
+  state.tests.put((founder, id), closed)
+  http.json_of(200, test_reply(id, closed))
+}
+
+pub data ReportReply is Json { title: Text, report: format.Flat<Report> }
 
 fn show_report(caller: SignedIn<Text>, request: Request, id: Str) -> ReportReply {
-  database.read(request, state => {
-    answers = state.unseal_answers(caller, id)
-    PriceTest { title, grid, .. } = access.own_test(state, caller.id, id)
-    ReportReply { title, report: format.Flat(report.make(grid, answers)) }
-  })
+  database.read(request, state => report_on(state, caller, id))
+}
+
+pub fn report_on(state: State, founder: SignedIn<Text>, id: Str) -> ReportReply {
+  // A closed test's founder gets the report on its own grid and all of its answers.
+  claim if state.tests.row((founder.id, id)) is some(own) and own.status is :closed {
+    succeeds and result.report.value == report.make(own.grid, state.unseal_answers(founder, id))
+  } else {
+    fails
+  }
+
+  answers = state.unseal_answers(founder, id)
+  PriceTest { title, grid, .. } = access.own_test(state, founder.id, id)
+  ReportReply { title, report: format.Flat(report.make(grid, answers)) }
 }

@@ -10,7 +10,7 @@ import server/rules
 import server/verbs { Verbs }
 import ./access
 import ./plans { Limits, Price }
-import ./state { database, Status }
+import ./state { database, State, Status }
 
 // A prospect can call only these routes, and a founder's session can't call them.
 pub fn add_routes(edit router: http.Router<Text>) {
@@ -28,28 +28,49 @@ pub fn sign_in(request: http.SignInRequest) -> auth.SignIn<Text> {
   auth.restrict_to_routes_of_kind("prospect", outcome)
 }
 
-data InvitationReply is Json { title: Text, description: Text, status: Status }
+pub data InvitationReply is Json { title: Text, description: Text, status: Status }
 
 fn show(caller: SignedIn<Text>, request: Request) -> InvitationReply {
-  database.read(request, state => {
-    (_, price_test) = access.invitation(state, caller.id)
-    InvitationReply {
-      title: price_test.title,
-      description: price_test.description,
-      status: price_test.status,
-    }
-  })
+  database.read(request, state => show_invitation(state, caller.id))
+}
+
+pub fn show_invitation(state: State, prospect: Str) -> InvitationReply {
+  (_, price_test) = access.invitation(state, prospect)
+  InvitationReply {
+    title: price_test.title,
+    description: price_test.description,
+    status: price_test.status,
+  }
 }
 
 // This isn't Limits, which has no JSON form so that no reply can hold one.
-data Answer is Json { basic: Price, standard: Price, premium: Price }
+pub data Answer is Json { basic: Price, standard: Price, premium: Price }
 
-// A later answer replaces an earlier one. This doesn't use `database.write`, which remembers
-// idempotency keys: a founder could then try a key to learn that someone had answered with it.
+// This doesn't use `database.write`, which remembers idempotency keys: a founder could then try a
+// key to learn that someone had answered with it.
 fn answer(caller: SignedIn<Text>, given: Answer) {
-  limits = Limits { basic: given.basic, standard: given.standard, premium: given.premium }
-  database.change(rules.caller(caller), (state, tx) => {
-    (key, _) = access.invitation(state, tx.user_id)
-    state.save_answer(key, limits)
+  database.change(rules.caller(caller), (state, tx) => take_answer(edit state, tx.user_id, given))
+}
+
+pub fn take_answer(edit state: State, prospect: Str, given: Answer) {
+  // It's accepted just if their test is open, and is then their answer to that test.
+  claim if access.invitation(old state, prospect) returns (key, price_test) {
+    succeeds == (price_test.status is :open)
+      and if succeeds {
+        state.has_answer(key, Limits {
+          basic: given.basic,
+          standard: given.standard,
+          premium: given.premium,
+        })
+      }
+  } else {
+    fails
+  }
+
+  (key, _) = access.invitation(state, prospect)
+  state.save_answer(key, Limits {
+    basic: given.basic,
+    standard: given.standard,
+    premium: given.premium,
   })
 }
