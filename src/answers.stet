@@ -25,6 +25,7 @@ fn State.answer_keys(self, founder: Str, id: Str) -> List<ProspectKey> {
   }
 
   claim result.all_distinct(key => key)
+  claim every at in 1..result.size { result[at - 1] < result[at] }
 
   @answers.keys_in(:under((founder, id)))
 }
@@ -50,4 +51,29 @@ pub fn State.unseal_answers(self, founder: SignedIn<Text>, id: Str) -> List<Limi
     sealed = @answers.get(key) else panic("the key was just listed")
     sealed.read(reader) else panic("an answer's owner is its test")
   })
+}
+
+// This covers any table that's added later.
+pub spec fn State.differs_only_in_answers(self, other: State) -> Bool {
+  identical(self, State { ..other, answers: @answers })
+}
+
+pub spec fn State.has_same_answers(self, other: State, founder: Str, id: Str) -> Bool {
+  every prospect: Text {
+    @answers.row((founder, id, prospect)) == other.answers.row((founder, id, prospect))
+  }
+}
+
+// What's unsealed for one test doesn't depend on the answers to any other.
+pub proof fn unseal_alike(one: State, other: State, founder: SignedIn<Text>, id: Str) {
+  require one.has_same_answers(other, founder.id, id)
+  claim if one.unseal_answers(founder, id) returns in_one
+      and other.unseal_answers(founder, id) returns in_other {
+    identical(in_one, in_other)
+  }
+
+  if one.answer_keys(founder.id, id) returns in_one
+      and other.answer_keys(founder.id, id) returns in_other {
+    same_members_sorted(in_one, in_other, (a, b) => a < b)
+  }
 }

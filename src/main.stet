@@ -12,6 +12,7 @@ import server/private_rows
 import server/saved_state
 import ./accounts
 import ./founders
+import ./privacy
 import ./prospects
 import ./state { database }
 

@@ -1,0 +1,79 @@
+// Proves that no reply depends on an answer that's sealed from its caller. Nothing calls this code.
+import error
+import server/http { Response, SignedIn }
+import ./founders { NewTest, ReportReply, TestReply, TestsReply }
+import ./prospects { Answer, InvitationReply }
+import ./state { Invitation, State, unseal_alike }
+
+// Every route that uses the State, with its inputs. Add a case for each new one.
+pub type Call =
+  | sign_in(token_hash: Text)
+  | create(id: Text, new: NewTest)
+  | list
+  | show(id: Text)
+  | delete(id: Text)
+  | invite(id: Text, invitation: Invitation, new_id: Text)
+  | close(id: Text)
+  | report(id: Text)
+  | show_invitation
+  | answer(given: Answer)
+
+type Outcome =
+  | signed_in(Text?)
+  | response(Response)
+  | tests(TestsReply)
+  | one_test(TestReply)
+  | report(ReportReply)
+  | invitation(InvitationReply)
+  | accepted
+  | refused(error.Error)
+
+fn reply_to(edit state: State, caller: SignedIn<Text>, call: Call) -> Outcome {
+  match call {
+    :sign_in(token_hash) => :signed_in(state.prospect_with_token(token_hash))
+    :create(id, new) => :response(founders.add_test(edit state, caller.id, id, new))
+    :list => :tests(founders.list_tests(state, caller.id))
+    :show(id) => :one_test(founders.show_test(state, caller.id, id))
+    :delete(id) => :response(founders.delete_test(edit state, caller.id, id))
+    :invite(id, invitation, new_id) =>
+      :response(founders.add_invitation(edit state, caller.id, id, invitation, new_id))
+    :close(id) => :response(founders.close_test(edit state, caller.id, id))
+    :report(id) => :report(founders.report_on(state, caller, id))
+    :show_invitation => :invitation(prospects.show_invitation(state, caller.id))
+    :answer(given) => {
+      prospects.take_answer(edit state, caller.id, given)
+      :accepted
+    }
+  }
+}
+
+fn outcome_of(edit state: State, caller: SignedIn<Text>, call: Call) -> Outcome {
+  reply_to(edit state, caller, call) catch refusal { :refused(refusal) }
+}
+
+// Take two states that differ in any answers at all, apart from those to the caller's own closed
+// tests. Any call gets the same reply or refusal in both, and leaves them with the same tests and
+// invitations, so no later reply can tell them apart by those either.
+pub fn sealed_answers_change_no_reply(
+  edit one: State,
+  edit other: State,
+  caller: SignedIn<Text>,
+  call: Call,
+) -> ProofOnly<Bool> fails nothing {
+  proved require one.differs_only_in_answers(other)
+  proved require every id: Text {
+    if one.tests.row((caller.id, id))?.status == :closed {
+      one.has_same_answers(other, caller.id, id)
+    }
+  }
+
+  claim result by { cases call }
+
+  proof if call is :report(id) and one.tests.row((caller.id, id))?.status == :closed {
+    unseal_alike(one, other, caller, id)
+  }
+
+  in_one = outcome_of(edit one, caller, call)
+  in_other = outcome_of(edit other, caller, call)
+  proof_only(identical(in_one, in_other) and one.differs_only_in_answers(other))
+}
