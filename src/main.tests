@@ -259,6 +259,53 @@ test "until it closes, nobody can tell that a prospect has answered" with scenar
   )
 }
 
+// Quinn has answered in both worlds. In one, Pat and Rae do too, and Quinn thinks again. Ann has a
+// closed test beside it, and uses the tokens that she kept, with Pat's idempotency key.
+test "until it closes, nobody can tell who has answered, how often or what" with scenarios {
+  two_worlds.run(
+    with_server,
+    worlds => {
+      (ann, witness) = (sign_up("ann"), sign_up("witness"))
+      (path, earlier) = (create_test(ann), create_test(ann))
+      _ = answer(invite(ann, earlier, "pat"), "10", "0", "0")
+      _ = close_and_report(ann, earlier)
+      (pat, quinn, rae) =
+        (invite(ann, path, "pat"), invite(ann, path, "quinn"), invite(ann, path, "rae"))
+      pat_with_key = pat.with_header("idempotency-key", "k")
+      _ = answer(quinn, "1", "2", "3")
+      _ = worlds.secretly(owner: witness, outsiders: [ann, pat, quinn, anonymous()], () => {
+        for prospect in [pat_with_key, quinn, rae, rae] {
+          expect answer(prospect, "18", "25", "55").status() == 204
+        }
+
+        witness.post("/tests", acme)
+      })
+
+      // A right guess, a wrong one, and a second invitation.
+      _ = answer(quinn, "18", "25", "55")
+      _ = answer(pat_with_key, "4", "5", "6")
+      _ = invite(ann, path, "rae")
+    },
+    except: ["POST /tests/:id/close"],
+  )
+}
+
+test "once it closes, only its founder can tell what was answered" with scenarios {
+  two_worlds.run(with_server, worlds => {
+    (ann, bo) = (sign_up("ann"), sign_up("bo"))
+    (path, bos_path) = (create_test(ann), create_test(bo))
+    (pat, quinn) = (invite(ann, path, "pat"), invite(ann, path, "quinn"))
+    _ = answer(invite(bo, bos_path, "pat"), "10", "0", "0")
+    _ = close_and_report(bo, bos_path)
+    _ = worlds.secretly(
+      owner: ann,
+      outsiders: [bo, pat, quinn, anonymous()],
+      () => answer(pat, "18", "25", "55"),
+    )
+    _ = close_and_report(ann, path)
+  })
+}
+
 test "an old session needs the password to delete the account" with scenarios {
   with_server(() => {
     ann = sign_up("ann")
