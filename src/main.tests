@@ -1,10 +1,14 @@
 // These tests run the real server on a simulated network, disk and clock.
+import arrays
 import json
 import tasks
 import server/access_test { Customer }
 import server/request_search
 import server/scenarios { Reply, TestClient, anonymous, as_user, day, kill, start, wait }
 import server/two_worlds
+import ./grid { Grid }
+import ./plans { Limits, Money }
+import ./report as reports
 
 fn with_server(scenario: fn()) { scenarios.run(main, scenario) }
 
@@ -197,6 +201,91 @@ test "a prospect counts once, by their last answer, however often they're invite
     _ = invite(ann, path, "Pat")
     report = close_and_report(ann, path)
     expect report.int_at("answers") == 1 and report.json_at("best.revenue") == "30.00"
+  })
+}
+
+// Ann has two tests and Bo has one, and they invite the same few names.
+type Slot = Int where 0 <= it <= 2
+type Name = pat | quinn | rae
+type Dollars = Int where 0 <= it <= 60
+
+type Action =
+  | answer(Slot, Name, [Dollars; 3])
+  | invite(Slot, Name)
+  | close(Slot)
+  | start_over(Slot)
+  | crash
+
+type Actions = List<Action> where it.size <= 24
+
+type ModelTest {
+  path: Text,
+  is_open: Bool = true,
+  invited: Map<Name, TestClient> = Map(),
+  answers: Map<Name, Limits> = Map(),
+}
+
+fn ModelTest.expect_report(self, reply: Reply) {
+  if @is_open {
+    expect reply.text_at("error") == "test_open"
+    return
+  }
+
+  expected =
+    reports.make(Grid { basic: [10, 18], standard: [30], premium: [50] }, @answers.values())
+  expect reply.body == json.encode(expected).replace(`{"answers"`, `{"title":"Acme","answers"`)
+}
+
+test "each report is on the last accepted answer of each of its test's prospects" (actions: Actions)
+    with scenarios {
+  with_server(() => {
+    (ann, bo) = (sign_up("ann"), sign_up("bo"))
+    owners = [ann, ann, bo]
+    var model = owners.map(owner => ModelTest { path: create_test(owner) })
+    for slot, edit modeled in model {
+      for name in Name.all {
+        modeled.invited[name] = invite(owners[slot], modeled.path, name.name)
+      }
+    }
+
+    for action in actions {
+      match action {
+        :answer(slot, name, said) => if model[slot].invited.get(name) is some(prospect) {
+          status = answer(prospect, "{said[0]}", "{said[1]}", "{said[2]}").status()
+          expect status == if model[slot].is_open { 204 } else { 409 }
+          [basic, standard, premium] = arrays.map(said, dollars => Money.units(dollars * 100))
+          if model[slot].is_open {
+            model[slot].answers[name] = Limits { basic, standard, premium }
+          }
+        }
+        :invite(slot, name) => if model[slot].is_open {
+          model[slot].invited[name] =
+            invite(owners[slot], model[slot].path, name.name.upper_ascii())
+        }
+        :close(slot) => {
+          model[slot].is_open = false
+          model[slot].expect_report(close_and_report(owners[slot], model[slot].path))
+        }
+        :start_over(slot) => {
+          expect owners[slot].delete(model[slot].path).status() == 204
+          for _, prospect in model[slot].invited {
+            expect answer(prospect, "1", "2", "3").status() == 401
+          }
+
+          model[slot] = ModelTest { path: create_test(owners[slot]) }
+        }
+        :crash => {
+          kill()
+          start([])
+        }
+      }
+    }
+
+    for slot, edit modeled in model {
+      modeled.expect_report(owners[slot].get("{modeled.path}/report"))
+      modeled.is_open = false
+      modeled.expect_report(close_and_report(owners[slot], modeled.path))
+    }
   })
 }
 

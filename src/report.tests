@@ -20,6 +20,23 @@ test "a plan that draws buyers from a dearer one can cost more than it earns" {
   }
 }
 
+// The claims stop at the Report, so this pins each figure to its name. Every resample is alike.
+test "the report's JSON has each figure under its own name" {
+  expect json.encode(make(one_list, List.filled(2, says(12, 0, 55))))
+    == [
+      `{"answers":2,"best":{"prices":{"basic":10.00,"standard":20.00,"premium":50.00},`,
+      `"buyers":{"basic":0,"standard":0,"premium":2,"nothing":0},"revenue":100.00,"plans":[`,
+      `{"plan":"basic","revenue":0.00,"steals_from":{"basic":0,"standard":0,"premium":0,`,
+      `"nothing":0},"revenue_stolen":0.00,"revenue_added":0.00},`,
+      `{"plan":"standard","revenue":0.00,"steals_from":{"basic":0,"standard":0,"premium":0,`,
+      `"nothing":0},"revenue_stolen":0.00,"revenue_added":0.00},`,
+      `{"plan":"premium","revenue":100.00,"steals_from":{"basic":2,"standard":0,"premium":0,`,
+      `"nothing":0},"revenue_stolen":20.00,"revenue_added":80.00}],`,
+      `"stability":{"resamples":1000,"still_best":1000,"revenue_low":100.00,`,
+      `"revenue_high":100.00,"rivals":[]}}}`,
+    ].join("")
+}
+
 test "no list is called best if none earns anything" {
   expect make(one_list, []) == Report { answers: 0, best: none }
   expect make(one_list, [says(9.99, 19.99, 49.99)]) == Report { answers: 1, best: none }
