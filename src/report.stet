@@ -31,6 +31,7 @@ fn effect_of(answers: [Limits], prices: PriceList, plan: Plan) -> PlanEffect {
   claim result.revenue.units
     == prices.of_plan(plan).units * answers.count(limits => choose(limits, prices) == plan)
 
+  claim result.revenue_stolen == result.steals_from.revenue(prices)
   claim result.revenue_added.units
     == cents_earned(answers, prices, none) - cents_earned(answers, prices, plan)
 

@@ -25,6 +25,12 @@ fn Buyers.add(edit self, choice: Plan?) {
 }
 
 pub fn Buyers.revenue(self, prices: PriceList) -> Money {
+  // Other claims call this, so it needs one of its own.
+  claim result.units
+    == prices.basic.units * @basic
+      + prices.standard.units * @standard
+      + prices.premium.units * @premium
+
   prices.basic * @basic + prices.standard * @standard + prices.premium * @premium
 }
 
