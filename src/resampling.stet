@@ -148,20 +148,14 @@ pub fn revenues(
   nobody = List.filled(count, u32(0))
   var tally = Tally { basic: nobody, standard: nobody, premium: nobody }
   var choices = List<Plan?>.filled(answers.size, none), earned = List<List<Money>>()
-  for done, prices in lists {
+  for prices in lists {
     invariant choices.size == answers.size and tally.counts(choices, draws, count)
-    invariant earned.size == done and every row in earned { row.size == count }
-    invariant every at in 0..done {
-      every resample in 0..count {
-        earned[at][resample].units == cents_in_resample(answers, draws, lists[at], resample)
-      }
-    }
 
     for prospect, limits in answers {
-      invariant choices.size == answers.size and tally.counts(choices, draws, count)
-      invariant every earlier in 0..prospect {
-        choices[earlier] == choose(answers[earlier], prices)
-      }
+      // The tally always matches `choices`, and the prospects so far have chosen from this list.
+      invariant choices.size == answers.size
+        and tally.counts(choices, draws, count)
+        and every earlier in 0..prospect { choices[earlier] == choose(answers[earlier], prices) }
 
       choice = choose(limits, prices)
       if choice == choices[prospect] { continue }

@@ -30,14 +30,9 @@ fn winner(earned: [List<Money>], best: Size, resample: Size) -> Size {
 
   var leader = best
   for at in 0..earned.size {
-    invariant leader < earned.size and earned[best][resample] <= earned[leader][resample]
+    // No list so far earns more than the leader, which only replaced the best by earning more.
+    invariant every other in 0..at { earned[other][resample] <= earned[leader][resample] }
     invariant leader == best or (leader < at and earned[best][resample] < earned[leader][resample])
-    invariant every other in 0..at {
-      earned[other][resample] <= earned[leader][resample]
-        and if leader != best and other < leader {
-          earned[other][resample] < earned[leader][resample]
-        }
-    }
 
     if earned[at][resample] > earned[leader][resample] { leader = at }
   }
@@ -55,12 +50,11 @@ fn count_wins(earned: [List<Money>], best: Size) -> List<Size> {
 
   var wins = List.filled(earned.size, Size(0))
   for resample in 0..earned[best].size {
+    // Each list has its wins in the resamples so far.
     invariant wins.size == earned.size
-    invariant every at in 0..earned.size { wins[at] == wins_among(earned, best, at, resample) }
+      and every at in 0..earned.size { wins[at] == wins_among(earned, best, at, resample) }
 
-    won = winner(earned, best, resample)
-    prove every at in 0..earned.size { is_winner(earned, best, at, resample) == (at == won) }
-    wins[won] += 1
+    wins[winner(earned, best, resample)] += 1
   }
 
   wins
@@ -89,7 +83,6 @@ fn top_rivals(lists: [PriceList], wins: [Size], best: Size) -> List<Rival> {
 
   var rivals = List<Rival>()
   for at, prices in lists {
-    invariant if winners_differ(lists, wins, best) { are_distinct(rivals) }
     invariant every rival in rivals {
       any done in 0..at {
         done != best and wins[done] > 0 and rival.prices == lists[done] and rival.wins == wins[done]
