@@ -351,6 +351,8 @@ test "until it closes, nobody can tell that a prospect has answered" with scenar
 // Quinn has answered in both worlds. In one, Pat and Rae do too, and Quinn thinks again. Ann has a
 // closed test beside it, and uses the tokens that she kept, with Pat's idempotency key.
 test "until it closes, nobody can tell who has answered, how often or what" with scenarios {
+  // Her own answers make the worlds more alike, so she also looks without sending any.
+  uses_tokens = each(false, true)
   two_worlds.run(
     with_server,
     worlds => {
@@ -370,9 +372,11 @@ test "until it closes, nobody can tell who has answered, how often or what" with
         witness.post("/tests", acme)
       })
 
-      // A right guess, a wrong one, and a second invitation.
-      _ = answer(quinn, "18", "25", "55")
-      _ = answer(pat_with_key, "4", "5", "6")
+      if uses_tokens {
+        _ = answer(quinn, "18", "25", "55")  // This guess is right in one world.
+        _ = answer(pat_with_key, "4", "5", "6")
+      }
+
       _ = invite(ann, path, "rae")
     },
     except: ["POST /tests/:id/close"],
