@@ -27,6 +27,7 @@ SPEC.md is a short brief. These are the places where it's silent, and what was d
 ## Other rules
 - Of two plans with the same price that leave the same value, a prospect takes the lower tier.
 - Of lists that earn the same, the best has the lowest basic price, then standard, then premium.
+- In a resample the best list keeps a tie, and a tie between other lists is settled as above.
 - A grid's prices may be in any order and may overlap between plans. Lists whose tiers are out of
   order are skipped, and a grid that has no other is refused. A price may be 0.
 - A prospect gives all three limits, which needn't rise with the tier. They're never shown the grid.
