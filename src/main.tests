@@ -1,5 +1,4 @@
 // These tests run the real server on a simulated network, disk and clock.
-import arrays
 import json
 import tasks
 import server/access_test { Customer }
@@ -7,7 +6,7 @@ import server/request_search
 import server/scenarios { Reply, TestClient, anonymous, as_user, day, kill, start, wait }
 import server/two_worlds
 import ./grid { Grid }
-import ./plans { Limits, Money }
+import ./plans { Limits, Money, Price }
 import ./report as reports
 
 fn with_server(scenario: fn()) { scenarios.run(main, scenario) }
@@ -218,6 +217,8 @@ type Action =
 
 type Actions = List<Action> where it.size <= 24
 
+fn price(dollars: Dollars) -> Price { Money.units(dollars * 100) }
+
 type ModelTest {
   path: Text,
   is_open: Bool = true,
@@ -253,7 +254,7 @@ test "each report is on the last accepted answer of each of its test's prospects
         :answer(slot, name, said) => if model[slot].invited.get(name) is some(prospect) {
           status = answer(prospect, "{said[0]}", "{said[1]}", "{said[2]}").status()
           expect status == if model[slot].is_open { 204 } else { 409 }
-          [basic, standard, premium] = arrays.map(said, dollars => Money.units(dollars * 100))
+          (basic, standard, premium) = (price(said[0]), price(said[1]), price(said[2]))
           if model[slot].is_open {
             model[slot].answers[name] = Limits { basic, standard, premium }
           }
