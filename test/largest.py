@@ -3,16 +3,13 @@
 
 The report is checked against a brute-force search, and has to be the same after a kill.
 """
-import http.client
 import itertools
-import json
-import os
 import random
-import subprocess
 import time
 from collections import Counter
 from concurrent.futures import ThreadPoolExecutor
-from decimal import Decimal
+
+from client import call, ok, start
 
 PLANS = ["basic", "standard", "premium"]
 PROSPECTS = 5_000
@@ -23,30 +20,6 @@ TOP = 100_000_000  # The highest price, in cents.
 GRID = [[TOP - 30_000 * (2 - tier) - 1_999 * step for step in range(10)] for tier in range(3)]
 rng = random.Random(1)
 ANSWERS = [[rng.randint(min(tier), max(tier)) for tier in GRID] for _ in range(PROSPECTS)]
-
-
-def start():
-    server = subprocess.Popen([os.environ["PROGRAM"]], stdout=subprocess.PIPE, stderr=log)
-    assert server.stdout.readline(), "the server didn't start"
-    return server
-
-
-def call(method, path, token=None, body=None):
-    headers = {"content-type": "application/json"}
-    if token:
-        headers["authorization"] = f"Bearer {token}"
-    connection = http.client.HTTPConnection("127.0.0.1", int(os.environ["PORT"]), timeout=60)
-    connection.request(method, path, body and json.dumps(body), headers)
-    reply = connection.getresponse()
-    text = reply.read()
-    connection.close()
-    return reply.status, text and json.loads(text, parse_float=Decimal)
-
-
-def ok(*request):
-    status, body = call(*request)
-    assert 200 <= status < 300, (request[:2], status, body)
-    return body
 
 
 def choice(limits, prices):
@@ -63,7 +36,6 @@ def invite_and_answer(number):
     ok("PUT", "/invitation/answer", token, {p: c / 100 for p, c in zip(PLANS, ANSWERS[number])})
 
 
-log = open("server.log", "w")
 server = start()
 try:
     founder = ok("POST", "/join", None, {"name": "ann", "password": "a long password"})["token"]
