@@ -21,6 +21,10 @@ claim never uses private_rows.read_as except [state.State.unseal_answers]
 claim never uses private_rows.Private.read_for_index
 
 fn add_routes(edit router: http.Router<Text>) {
+  // A store that's short of memory refuses to add a row but will replace one, which would show who
+  // has answered. So a route has to settle whether there's room first, and alike for everyone.
+  claim before state.State.save_answer(_, _, _) { config.has_memory_for_growth(_) returned true }
+
   accounts.add_routes(edit router)
   founders.add_routes(edit router)
   prospects.add_routes(edit router)
