@@ -40,3 +40,4 @@ SPEC.md is a short brief. These are the places where it's silent, and what was d
 - A startup's founders share one account. It may have 100 tests and 20,000 invitations, with 5,000
   in one test. A title or a prospect's name has up to 200 characters, and a description 4,000.
 - A report is worked out on each request, so many large ones at once may get 429.
+- Once 70% of the server's memory is in use, every answer gets 507, whether it's new or not.

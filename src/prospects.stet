@@ -3,8 +3,10 @@
 // The founders hand out those tokens, and may have kept them. So no reply here shows an answer, or
 // even whether there is one.
 import codec
+import error
 import json { Json }
 import server/auth
+import server/config
 import server/http { Request, SignedIn }
 import server/rules
 import server/verbs { Verbs }
@@ -49,7 +51,16 @@ pub data Answer is Json { basic: Price, standard: Price, premium: Price }
 // This doesn't use `database.write`, which remembers idempotency keys: a founder could then try a
 // key to learn that someone had answered with it.
 fn answer(caller: SignedIn<Text>, given: Answer) {
-  database.change(rules.caller(caller), (state, tx) => take_answer(edit state, tx.user_id, given))
+  // A full store would refuse a first answer and take a second. This refuses both, a little sooner,
+  // and the change may use the store's reserve in case it fills up meanwhile.
+  if not config.has_memory_for_growth() {
+    fail error.new(507, "there's no room for answers", code: "memory")
+  }
+
+  database.change(rules.caller(caller), (state, tx) => {
+    tx.allow_when_full()
+    take_answer(edit state, tx.user_id, given)
+  })
 }
 
 pub fn take_answer(edit state: State, prospect: Str, given: Answer) {
