@@ -420,6 +420,16 @@ test "a founder who leaves ends their prospects' invitations" with scenarios {
   })
 }
 
+test "an answer isn't accepted while a departed founder's tests wait to be deleted" with scenarios {
+  with_server(() => {
+    ann = sign_up("ann")
+    for _ in 0..20 { _ = create_test(ann) }
+    pat = invite(ann, create_test(ann), "pat")
+    expect ann.delete("/me").status() == 204
+    expect answer(pat, "1", "2", "3").status() == 401
+  })
+}
+
 test "an answer that races the test's deletion is accepted or cleanly refused" with scenarios {
   with_server(() => {
     ann = sign_up("ann")
