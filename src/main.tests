@@ -3,7 +3,9 @@ import json
 import tasks
 import server/access_test { Customer }
 import server/request_search
-import server/scenarios { Reply, TestClient, anonymous, as_user, day, kill, start, wait }
+import server/scenarios {
+  Reply, TestClient, anonymous, as_user, day, kill, set_disk_fault, start, wait,
+}
 import server/two_worlds
 import ./grid { Grid }
 import ./plans { Limits, Money, Price }
@@ -427,6 +429,40 @@ test "an answer isn't accepted while a departed founder's tests wait to be delet
     pat = invite(ann, create_test(ann), "pat")
     expect ann.delete("/me").status() == 204
     expect answer(pat, "1", "2", "3").status() == 401
+  })
+}
+
+type Ending = invited_again | test_deleted | founder_left
+type TestCount = Int where 0 <= it <= 20
+
+// Ann's other tests and a full disk both hold up any work that's left for the background.
+test "a token that has ended is at once no better than a made-up one" (
+  ending: Ending,
+  other_tests: TestCount,
+  is_disk_full: Bool,
+  crashes: Bool,
+) with scenarios {
+  with_server(() => {
+    (ann, bo) = (sign_up("ann"), sign_up("bo"))
+    for _ in 0..other_tests { _ = create_test(ann) }
+    path = create_test(ann)
+    (pat, bos_pat) = (invite(ann, path, "pat"), invite(bo, create_test(bo), "pat"))
+    match ending {
+      :invited_again => _ = invite(ann, path, "pat")
+      :test_deleted => expect ann.delete(path).status() == 204
+      :founder_left => expect ann.delete("/me").status() == 204
+    }
+
+    if crashes {
+      kill()
+      start([])
+    }
+
+    if is_disk_full { set_disk_fault(:full) }
+    stranger = as_user("stranger").with_header("authorization", "Bearer invite_{"0".repeat(32)}")
+    expect pat.get("/invitation").body == stranger.get("/invitation").body
+    expect answer(pat, "1", "2", "3").body == answer(stranger, "1", "2", "3").body
+    expect bos_pat.get("/invitation").status() == 200
   })
 }
 
