@@ -35,6 +35,7 @@ SPEC.md is a short brief. These are the places where it's silent, and what was d
   may have kept the token.
 - A test has one invitation for each name, ignoring case and outer spaces. Inviting a name again
   ends its old token and keeps its answer. A closed test takes no invitations.
+- A token stops working as soon as its test, or its founder's account, is deleted.
 - A prospect who doesn't answer is left out of the report.
 - The same grid and answers always get the same report, resamples included.
 - A startup's founders share one account. It may have 100 tests and 20,000 invitations, with 5,000

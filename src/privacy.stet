@@ -3,7 +3,7 @@ import error
 import server/http { Response, SignedIn }
 import ./founders { NewTest, ReportReply, TestReply, TestsReply }
 import ./prospects { Answer, InvitationReply }
-import ./state { Invitation, State, unseal_alike }
+import ./state { Invitation, ProspectKey, State, unseal_alike }
 
 // Every route that uses the State, with its inputs. Add a case for each new one.
 pub type Call =
@@ -19,7 +19,7 @@ pub type Call =
   | answer(given: Answer)
 
 type Outcome =
-  | signed_in(Text?)
+  | signed_in(ProspectKey?)
   | response(Response)
   | tests(TestsReply)
   | one_test(TestReply)

@@ -24,7 +24,12 @@ pub fn add_routes(edit router: http.Router<Text>) {
 
 pub fn sign_in(request: http.SignInRequest) -> auth.SignIn<Text> {
   outcome = auth.by_hash(request.bearer(), hash => {
-    :found(database.state().prospect_with_token(codec.hex(hash)) else return :unknown, 0)
+    key = database.state().prospect_with_token(codec.hex(hash)) else return :unknown
+    (founder, _, prospect) = key
+
+    // A founder's invitations are only deleted some time after their account.
+    if database.members().get(founder) is none { return :unknown }
+    :found(prospect, 0)
   })
 
   auth.restrict_to_routes_of_kind("prospect", outcome)

@@ -69,9 +69,9 @@ pub fn State.remove_test(edit self, key: TestKey) {
   _ = @answers.remove_range(:under(key))
 }
 
-pub fn State.prospect_with_token(self, token_hash: Str) -> Text? {
-  ((_, _, prospect), _) = try @invitations.find(it => it.token_hash, token_hash)
-  prospect
+pub fn State.prospect_with_token(self, token_hash: Str) -> ProspectKey? {
+  (key, _) = try @invitations.find(it => it.token_hash, token_hash)
+  key
 }
 
 pub const database = saved_state.Database<State>.new()
