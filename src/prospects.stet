@@ -42,6 +42,16 @@ fn show(caller: SignedIn<Text>, request: Request) -> InvitationReply {
 }
 
 pub fn show_invitation(state: State, prospect: Str) -> InvitationReply {
+  // They're shown the test that they were invited to, and no other.
+  claim if access.invitation(state, prospect) returns (_, own) {
+    succeeds
+      and result.title == own.title
+      and result.description == own.description
+      and result.status == own.status
+  } else {
+    fails
+  }
+
   (_, price_test) = access.invitation(state, prospect)
   InvitationReply {
     title: price_test.title,

@@ -70,6 +70,9 @@ pub fn State.remove_test(edit self, key: TestKey) {
 }
 
 pub fn State.prospect_with_token(self, token_hash: Str) -> ProspectKey? {
+  // A token only finds the invitation that has it now, so one that was replaced finds none.
+  claim if result is some(key) { @invitations.row(key)?.token_hash == token_hash }
+
   (key, _) = try @invitations.find(it => it.token_hash, token_hash)
   key
 }
