@@ -6,13 +6,27 @@ SPEC.md is a short brief. These are the places where it's silent, and what was d
 1. **Does "see nothing" include how many have answered?** Taken as yes. While a test is open, no
    reply to its founders depends on who has answered or what they said.
 2. **Do founders see single answers once it closes?** Taken as no: they get the report alone. But a
-   report on very few answers says much about each, and founders hand out the tokens, so they could
-   pad a test with answers of their own. Should a report need a minimum of real prospects?
+   report on very few answers says much about each. Founders can also answer for anyone, by keeping
+   their token or inviting them again. If they overwrite all but Pat's with zeros, the report still
+   counts everyone, and its best price is Pat's limit, as near as the grid allows. A minimum number
+   of answers wouldn't stop that. Should the service send the tokens to prospects itself?
 3. **Who picks the grid?** The founders do, when they create the test. A grid made from the answers
    would show what prospects said.
 4. **When does a test close?** When its founders close it. There's no deadline.
 5. **Does a prospect buy at exactly their limit?** Yes, since it's "the most they'd pay". Buying
    nothing isn't a plan, so it doesn't win that tie.
+6. **Are two prospects with one name the same person?** Taken as yes. Inviting a second Alex Smith
+   gets the usual 201 and ends the first one's token, and the second's answer replaces the first's.
+   Should a repeated name be refused, unless the founder asks for a new token?
+7. **Is a list steady if others always tie with it?** Taken as yes. If nobody buys premium at 50 or
+   at 90, the report gives 50, with `still_best` at 1,000 and no rivals, though nothing favors it.
+   Should it say which prices the answers leave undecided?
+8. **May anyone sign up?** Taken as yes. The quotas are for each account, so two at their worst fill
+   a server of 256 MB, and then nobody can answer. The replies that are kept for a day under
+   idempotency keys are outside the quotas, and one account's took half of that server. Should
+   joining need an invitation?
+9. **Does a late retry of an answer replace a newer one?** Taken as yes. That route ignores
+   idempotency keys, since a founder could try a key to learn that someone had used it.
 
 ## Rules that must always hold
 1. The founders learn nothing about my answer until the test closes, and nobody else ever does.
