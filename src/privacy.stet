@@ -67,7 +67,7 @@ pub fn sealed_answers_change_no_reply(
     }
   }
 
-  claim result by { cases call }
+  claim result
 
   proof if call is :report(id) and one.tests.row((caller.id, id))?.status == :closed {
     unseal_alike(one, other, caller, id)
@@ -75,5 +75,9 @@ pub fn sealed_answers_change_no_reply(
 
   in_one = outcome_of(edit one, caller, call)
   in_other = outcome_of(edit other, caller, call)
+
+  // Each half is much quicker to prove by itself.
+  prove one.differs_only_in_answers(other) by { cases call }
+  prove identical(in_one, in_other) by { cases call }
   proof_only(identical(in_one, in_other) and one.differs_only_in_answers(other))
 }
