@@ -149,8 +149,6 @@ pub fn revenues(
   var tally = Tally { basic: nobody, standard: nobody, premium: nobody }
   var choices = List<Plan?>.filled(answers.size, none), earned = List<List<Money>>()
   for prices in lists {
-    invariant choices.size == answers.size and tally.counts(choices, draws, count)
-
     for prospect, limits in answers {
       // The tally always matches `choices`, and the prospects so far have chosen from this list.
       invariant choices.size == answers.size
