@@ -205,6 +205,29 @@ test "a prospect counts once, by their last answer, however often they're invite
   })
 }
 
+// Returns the path of a new test whose only list is 10, 30 and 50.
+fn create_one_list_test(founder: TestClient) -> Text {
+  "/tests/{founder.post("/tests", acme.replace("10,18", "10")).text_at("id")}"
+}
+
+test "a second prospect with the same name is refused, and counts under another" with scenarios {
+  with_server(() => {
+    ann = sign_up("ann")
+    path = create_one_list_test(ann)
+    first = invite(ann, path, "Alex Smith")
+    expect answer(first, "0", "0", "60").status() == 204
+
+    refusal = ann.post("{path}/invitations", `{"prospect":" alex smith"}`)
+    expect refusal.status() == 409 and refusal.text_at("error") == "already_invited"
+    expect not refusal.contains("invite_")
+    expect first.get("/invitation").status() == 200
+
+    expect answer(invite(ann, path, "Alex Smith 2"), "10", "0", "0").status() == 204
+    report = close_and_report(ann, path)
+    expect report.int_at("answers") == 2 and report.json_at("best.revenue") == "60.00"
+  })
+}
+
 // Ann has two tests and Bo has one, and they invite the same few names.
 type Slot = Int where 0 <= it <= 2
 type Name = pat | quinn | rae
