@@ -102,14 +102,15 @@ pub fn delete_test(edit state: State, founder: Str, id: Str) -> Response {
   http.empty(204)
 }
 
-data Invitee is Json { prospect: ProspectName }
+data Invitee is Json { prospect: ProspectName, new_token: Bool = false }
+data InviteeReply is Json { prospect: Text }
 
 fn invite(caller: SignedIn<Text>, request: Request, id: Str, invitee: Invitee) -> Response {
   token = auth.new_prefixed_token("invite_")
   invitation = Invitation { name: invitee.prospect, token_hash: codec.hex(token.hash) }
   response = database.write(request, caller, (state, tx) => {
     new_id = tx.new_id()
-    add_invitation(edit state, tx.user_id, id, invitation, new_id)
+    add_invitation(edit state, tx.user_id, id, invitation, invitee.new_token, new_id)
   })
 
   response.with_token("token", token)
@@ -122,6 +123,7 @@ pub fn add_invitation(
   founder: Str,
   id: Str,
   invitation: Invitation,
+  wants_new_token: Bool,
   new_id: Str,
 ) -> Response {
   access.check_open(access.own_test(state, founder, id))
@@ -131,7 +133,7 @@ pub fn add_invitation(
     none => state.invitations.insert((founder, id, "prospect:{new_id}"), invitation)
   }
 
-  Created(Invitee { prospect: invitation.name }).respond()
+  Created(InviteeReply { prospect: invitation.name }).respond()
 }
 
 fn close(caller: SignedIn<Text>, request: Request, id: Str) -> Response {

@@ -1,5 +1,7 @@
-// Proves that no reply depends on an answer that's sealed from its caller. Nothing calls this code.
+// Proves two things of every route: no reply depends on an answer that's sealed from its caller,
+// and no token ends unless its founder asks. Nothing calls this code.
 import error
+import unicode
 import server/http { Response, SignedIn }
 import ./founders { NewTest, ReportReply, TestReply, TestsReply }
 import ./prospects { Answer, InvitationReply }
@@ -12,7 +14,7 @@ pub type Call =
   | list
   | show(id: Text)
   | delete(id: Text)
-  | invite(id: Text, invitation: Invitation, new_id: Text)
+  | invite(id: Text, invitation: Invitation, wants_new_token: Bool, new_id: Text)
   | close(id: Text)
   | report(id: Text)
   | show_invitation
@@ -35,8 +37,9 @@ fn reply_to(edit state: State, caller: SignedIn<Text>, call: Call) -> Outcome {
     :list => :tests(founders.list_tests(state, caller.id))
     :show(id) => :one_test(founders.show_test(state, caller.id, id))
     :delete(id) => :response(founders.delete_test(edit state, caller.id, id))
-    :invite(id, invitation, new_id) =>
-      :response(founders.add_invitation(edit state, caller.id, id, invitation, new_id))
+    :invite(id, invitation, wants_new_token, new_id) => :response(
+      founders.add_invitation(edit state, caller.id, id, invitation, wants_new_token, new_id)
+    )
     :close(id) => :response(founders.close_test(edit state, caller.id, id))
     :report(id) => :report(founders.report_on(state, caller, id))
     :show_invitation => :invitation(prospects.show_invitation(state, caller.id))
@@ -80,4 +83,31 @@ pub fn sealed_answers_change_no_reply(
   prove one.differs_only_in_answers(other) by { cases call }
   prove identical(in_one, in_other) by { cases call }
   proof_only(identical(in_one, in_other) and one.differs_only_in_answers(other))
+}
+
+// Whether the call deletes this test, or asks for a new token for this name in it.
+spec fn Call.asks_to_end(self, test_id: Str, name: Str) -> Bool {
+  match self {
+    :delete(id) => id == test_id
+    :invite(id, invitation, wants_new_token, _) => wants_new_token
+      and id == test_id
+      and unicode.name_key(invitation.name) == unicode.name_key(name)
+    else => false
+  }
+}
+
+// Any call leaves each invitation as it was, token and all, unless its founder asks to end it.
+pub fn only_asking_ends_a_token(
+  edit state: State,
+  caller: SignedIn<Text>,
+  call: Call,
+  key: ProspectKey,
+) -> ProofOnly<Bool> fails nothing {
+  claim result
+
+  was = state.invitations.get(key) else return proof_only(true)
+  _ = outcome_of(edit state, caller, call)
+  proof_only(
+    state.invitations.row(key) == was or (caller.id == key.0 and call.asks_to_end(key.1, was.name)),
+  )
 }
