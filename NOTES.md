@@ -15,9 +15,6 @@ SPEC.md is a short brief. These are the places where it's silent, and what was d
 4. **When does a test close?** When its founders close it. There's no deadline.
 5. **Does a prospect buy at exactly their limit?** Yes, since it's "the most they'd pay". Buying
    nothing isn't a plan, so it doesn't win that tie.
-6. **Are two prospects with one name the same person?** Taken as yes. Inviting a second Alex Smith
-   gets the usual 201 and ends the first one's token, and the second's answer replaces the first's.
-   Should a repeated name be refused, unless the founder asks for a new token?
 7. **Is a list steady if others always tie with it?** Taken as yes. If nobody buys premium at 50 or
    at 90, the report gives 50, with `still_best` at 1,000 and no rivals, though nothing favors it.
    Should it say which prices the answers leave undecided?
@@ -37,6 +34,8 @@ SPEC.md is a short brief. These are the places where it's silent, and what was d
 5. No price list in our grid earns more than the one that we're told is best.
 6. Once our test closes it stays closed, and nobody can change its grid or its answers.
 7. Only we can see or change our tests.
+8. Inviting someone never ends a token unless we asked for a new one, and no reply to it tells us
+   who has answered.
 
 ## Other rules
 - Of two plans with the same price that leave the same value, a prospect takes the lower tier.
@@ -47,8 +46,8 @@ SPEC.md is a short brief. These are the places where it's silent, and what was d
 - A prospect gives all three limits, which needn't rise with the tier. They're never shown the grid.
 - A prospect can replace their answer until the close, but can't read it back, since the founders
   may have kept the token.
-- A test has one invitation for each name, ignoring case and outer spaces. Inviting a name again
-  ends its old token and keeps its answer. A closed test takes no invitations.
+- A test has one invitation for each name, ignoring case and outer spaces. A new token can be had
+  even in a full test. A closed test refuses both with 409 `test_closed`, whatever the name.
 - A token stops working as soon as its test, or its founder's account, is deleted.
 - A prospect who doesn't answer is left out of the report.
 - The same grid and answers always get the same report, resamples included.

@@ -116,8 +116,8 @@ fn invite(caller: SignedIn<Text>, request: Request, id: Str, invitee: Invitee) -
   response.with_token("token", token)
 }
 
-// Inviting a name again replaces its token and keeps its id, so that the prospect still counts
-// once. Only a new name gets `new_id`.
+// A new token keeps its prospect's id, so that their answer stays and they still count once. Only a
+// new name gets `new_id`.
 pub fn add_invitation(
   edit state: State,
   founder: Str,
@@ -126,14 +126,33 @@ pub fn add_invitation(
   wants_new_token: Bool,
   new_id: Str,
 ) -> Response {
+  // An open test takes a name that it doesn't have, or gives a new token to one that it has.
+  claim succeeds
+    == ((old state).tests.row((founder, id))?.status == :open
+      and wants_new_token == has_invited(old state, founder, id, invitation.name))
+  claim if fails { identical(state, old state) }
+
   access.check_open(access.own_test(state, founder, id))
   name = (founder, id, unicode.name_key(invitation.name))
   match state.invitations.find(it => it.name, name) {
-    some((known, _)) => state.invitations.put(known, invitation)
+    some((known, _)) if wants_new_token => state.invitations.put(known, invitation)
+    some(_) => fail error.conflict(
+      "This test already has that name. Use another, or send new_token to replace their token.",
+      code: "already_invited",
+    )
+    none if wants_new_token =>
+      fail error.new(404, "This test has nobody by that name.", code: "not_invited")
     none => state.invitations.insert((founder, id, "prospect:{new_id}"), invitation)
   }
 
   Created(InviteeReply { prospect: invitation.name }).respond()
+}
+
+spec fn has_invited(state: State, founder: Str, id: Str, name: Str) -> Bool {
+  any prospect: Text {
+    state.invitations.row((founder, id, prospect)) is some(known)
+      and unicode.name_key(known.name) == unicode.name_key(name)
+  }
 }
 
 fn close(caller: SignedIn<Text>, request: Request, id: Str) -> Response {

@@ -29,10 +29,20 @@ fn create_test(founder: TestClient, title: Str = "Acme") -> Text {
   "/tests/{founder.post("/tests", acme.replace("Acme", title)).text_at("id")}"
 }
 
-fn invite(founder: TestClient, path: Str, name: Str) -> TestClient {
-  token = founder.post("{path}/invitations", json.object().put("prospect", name).finish())
-    .text_at("token")
-  as_user(name).with_header("authorization", "Bearer {token}")
+data InvitationBody is json.Json { prospect: Text, new_token: Bool? }
+
+fn post_invitation(founder: TestClient, path: Str, name: Str, new_token: Bool? = none) -> Reply {
+  founder.post("{path}/invitations", json.encode(InvitationBody { prospect: name, new_token }))
+}
+
+fn invite(founder: TestClient, path: Str, name: Str, new_token: Bool? = none) -> TestClient {
+  reply = post_invitation(founder, path, name, new_token)
+  expect reply.status() == 201
+  as_user(name).with_header("authorization", "Bearer {reply.text_at("token")}")
+}
+
+fn expect_refusal(reply: Reply, status: Int, code: Str) {
+  expect reply.status() == status and reply.text_at("error") == code
 }
 
 fn answer(prospect: TestClient, basic: Str, standard: Str, premium: Str) -> Reply {
@@ -97,12 +107,12 @@ test "an invitation shows the test without its grid, and opens nothing else" wit
   })
 }
 
-test "a token ends when its name is invited again, or its test is deleted" with scenarios {
+test "a token ends when its name gets a new one, or its test is deleted" with scenarios {
   with_server(() => {
     ann = sign_up("ann")
     (path, other_path) = (create_test(ann), create_test(ann))
     (first, elsewhere) = (invite(ann, path, "pat"), invite(ann, other_path, "pat"))
-    second = invite(ann, path, " Pat")
+    second = invite(ann, path, " Pat", new_token: true)
     expect first.get("/invitation").status() == 401 and second.get("/invitation").status() == 200
 
     expect ann.delete(path).status() == 204
@@ -193,13 +203,13 @@ test "a test that nobody answered has no best list" with scenarios {
   })
 }
 
-test "a prospect counts once, by their last answer, however often they're invited" with scenarios {
+test "a prospect counts once, by their last answer, however many tokens they get" with scenarios {
   with_server(() => {
     ann = sign_up("ann")
     path = create_test(ann)
     _ = answer(invite(ann, path, "pat"), "10", "0", "0")
-    _ = answer(invite(ann, path, "PAT"), "0", "30", "0")
-    _ = invite(ann, path, "Pat")
+    _ = answer(invite(ann, path, "PAT", new_token: true), "0", "30", "0")
+    _ = invite(ann, path, "Pat", new_token: true)
     report = close_and_report(ann, path)
     expect report.int_at("answers") == 1 and report.json_at("best.revenue") == "30.00"
   })
@@ -217,14 +227,51 @@ test "a second prospect with the same name is refused, and counts under another"
     first = invite(ann, path, "Alex Smith")
     expect answer(first, "0", "0", "60").status() == 204
 
-    refusal = ann.post("{path}/invitations", `{"prospect":" alex smith"}`)
-    expect refusal.status() == 409 and refusal.text_at("error") == "already_invited"
+    refusal = post_invitation(ann, path, " alex smith")
+    expect_refusal(refusal, 409, "already_invited")
     expect not refusal.contains("invite_")
     expect first.get("/invitation").status() == 200
 
     expect answer(invite(ann, path, "Alex Smith 2"), "10", "0", "0").status() == 204
     report = close_and_report(ann, path)
     expect report.int_at("answers") == 2 and report.json_at("best.revenue") == "60.00"
+  })
+}
+
+test "a name gets a new token only if that's asked for, and keeps its answer" with scenarios {
+  with_server(() => {
+    ann = sign_up("ann")
+    path = create_one_list_test(ann)
+    invited = ["Pat", "Quinn"].map(name => (name, invite(ann, path, name)))
+    expect answer(invited[0].1, "0", "0", "60").status() == 204
+
+    refusal = post_invitation(ann, path, "Pat")
+    expect_refusal(refusal, 409, "already_invited")
+    for (name, old_token) in invited {
+      expect post_invitation(ann, path, name).body == refusal.body
+      expect post_invitation(ann, path, name, new_token: false).body == refusal.body
+      expect old_token.get("/invitation").status() == 200
+
+      expect invite(ann, path, name, new_token: true).get("/invitation").status() == 200
+      expect old_token.get("/invitation").status() == 401
+    }
+
+    report = close_and_report(ann, path)
+    expect report.int_at("answers") == 1 and report.json_at("best.revenue") == "50.00"
+  })
+}
+
+test "a mistyped name gets no new token, and a closed test refuses first" with scenarios {
+  with_server(() => {
+    ann = sign_up("ann")
+    path = create_test(ann)
+    _ = invite(ann, path, "Pat")
+    expect_refusal(post_invitation(ann, path, "Pta", new_token: true), 404, "not_invited")
+    expect post_invitation(ann, path, "Pta").status() == 201
+
+    _ = close_and_report(ann, path)
+    expect_refusal(post_invitation(ann, path, "Pat"), 409, "test_closed")
+    expect_refusal(post_invitation(ann, path, "Robin", new_token: true), 409, "test_closed")
   })
 }
 
@@ -235,7 +282,7 @@ type Dollars = Int where 0 <= it <= 60
 
 type Action =
   | answer(Slot, Name, [Dollars; 3])
-  | invite(Slot, Name)
+  | invite(Slot, Name, new_token: Bool)
   | close(Slot)
   | start_over(Slot)
   | crash
@@ -249,6 +296,13 @@ type ModelTest {
   is_open: Bool = true,
   invited: Map<Name, TestClient> = Map(),
   answers: Map<Name, Limits> = Map(),
+}
+
+fn ModelTest.invitation_refusal(self, name: Name, new_token: Bool) -> (Int, Text)? {
+  if not @is_open { return (409, "test_closed") }
+  if @invited.has(name) and not new_token { return (409, "already_invited") }
+  if new_token and not @invited.has(name) { return (404, "not_invited") }
+  none
 }
 
 fn ModelTest.expect_report(self, reply: Reply) {
@@ -284,9 +338,13 @@ test "each report is on the last accepted answer of each of its test's prospects
             model[slot].answers[name] = Limits { basic, standard, premium }
           }
         }
-        :invite(slot, name) => if model[slot].is_open {
-          model[slot].invited[name] =
-            invite(owners[slot], model[slot].path, name.name.upper_ascii())
+        :invite(slot, name, new_token) => {
+          (path, spelling) = (model[slot].path, name.name.upper_ascii())
+          if model[slot].invitation_refusal(name, new_token) is some((status, code)) {
+            expect_refusal(post_invitation(owners[slot], path, spelling, new_token), status, code)
+          } else {
+            model[slot].invited[name] = invite(owners[slot], path, spelling, new_token)
+          }
         }
         :close(slot) => {
           model[slot].is_open = false
@@ -331,11 +389,25 @@ test "an answer that races the close is counted just if it was accepted" with sc
   })
 }
 
-test "two invitations to one name at once leave one token that works" with scenarios {
+test "of two invitations to one name at once, one is refused" with scenarios {
   with_server(() => {
     ann = sign_up("ann")
     path = create_test(ann)
-    invited = simulate(only: [], () => tasks.map_index(2, _ => invite(ann, path, "pat")))
+    replies = simulate(only: [], () => tasks.map_index(2, _ => post_invitation(ann, path, "pat")))
+    by_status = replies.sorted_by(reply => reply.status())
+    pat = as_user("pat").with_header("authorization", "Bearer {by_status[0].text_at("token")}")
+    expect pat.get("/invitation").status() == 200
+    expect_refusal(by_status[1], 409, "already_invited")
+  })
+}
+
+test "two new tokens for one name at once leave one that works" with scenarios {
+  with_server(() => {
+    ann = sign_up("ann")
+    path = create_test(ann)
+    _ = invite(ann, path, "pat")
+    invited =
+      simulate(only: [], () => tasks.map_index(2, _ => invite(ann, path, "pat", new_token: true)))
     expect invited.map(pat => pat.get("/invitation").status()).sorted() == [200, 401]
   })
 }
@@ -403,7 +475,8 @@ test "until it closes, nobody can tell who has answered, how often or what" with
         _ = answer(pat_with_key, "4", "5", "6")
       }
 
-      _ = invite(ann, path, "rae")
+      _ = post_invitation(ann, path, "rae")
+      _ = invite(ann, path, "rae", new_token: true)
     },
     except: ["POST /tests/:id/close"],
   )
@@ -455,7 +528,7 @@ test "an answer isn't accepted while a departed founder's tests wait to be delet
   })
 }
 
-type Ending = invited_again | test_deleted | founder_left
+type Ending = replaced | test_deleted | founder_left
 type TestCount = Int where 0 <= it <= 20
 
 // Ann's other tests and a full disk both hold up any work that's left for the background.
@@ -471,7 +544,7 @@ test "a token that has ended is at once no better than a made-up one" (
     path = create_test(ann)
     (pat, bos_pat) = (invite(ann, path, "pat"), invite(bo, create_test(bo), "pat"))
     match ending {
-      :invited_again => _ = invite(ann, path, "pat")
+      :replaced => _ = invite(ann, path, "pat", new_token: true)
       :test_deleted => expect ann.delete(path).status() == 204
       :founder_left => expect ann.delete("/me").status() == 204
     }
@@ -506,7 +579,9 @@ test "an answer that races the test's deletion is accepted or cleanly refused" w
 // that route one here.
 fn set_up_customer(name: Str) -> Customer {
   (owner, spare) = (sign_up(name), log_in(name))
-  prospect = invite(owner, create_test(owner, name), "{name}-prospect")
+  open = create_test(owner, name)
+  _ = invite(owner, open, "{name}-prospect", new_token: false)
+  prospect = invite(owner, open, "{name}-prospect", new_token: true)
   _ = answer(prospect, "18", "25", "55")
 
   closed = create_test(owner, name)

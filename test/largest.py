@@ -46,6 +46,11 @@ try:
         list(pool.map(invite_and_answer, range(PROSPECTS)))
     assert call("POST", f"{path}/invitations", founder, {"prospect": "one too many"})[0] == 409
 
+    # A full test still knows its names, and gives them new tokens.
+    status, refusal = call("POST", f"{path}/invitations", founder, {"prospect": "prospect 0"})
+    assert (status, refusal["error"]) == (409, "already_invited")
+    ok("POST", f"{path}/invitations", founder, {"prospect": "prospect 0", "new_token": True})
+
     ok("POST", f"{path}/close", founder)
     began = time.monotonic()
     report = ok("GET", f"{path}/report", founder)
