@@ -195,6 +195,22 @@ test "the report comes once the test closes, and stays the same" with scenarios 
   })
 }
 
+test "a price that earns as much as the best one is reported as undecided" with scenarios {
+  with_server(() => {
+    ann = sign_up("ann")
+    new_test = `{"title":"Acme","grid":{"basic":[10],"standard":[30],"premium":[50,90]}}`
+    path = "/tests/{ann.post("/tests", new_test).text_at("id")}"
+    _ = answer(invite(ann, path, "pat"), "10", "10", "10")
+    _ = answer(invite(ann, path, "quinn"), "10", "35", "40")
+
+    report = close_and_report(ann, path)
+    expect report.json_at("best.prices") == `{"basic":10.00,"standard":30.00,"premium":50.00}`
+    expect report.json_at("best.revenue") == "40.00"
+    expect report.int_at("best.stability.still_best") == 1000
+    expect report.json_at("best.undecided") == `{"basic":[],"standard":[],"premium":[90.00]}`
+  })
+}
+
 test "a test that nobody answered has no best list" with scenarios {
   with_server(() => {
     ann = sign_up("ann")
