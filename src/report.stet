@@ -1,7 +1,7 @@
 // The report on a closed test. It depends on nothing but the grid and the answers.
 import json { Json }
 import ./grid { Grid }
-import ./plans { choose, Limits, Money, Plan, PriceList }
+import ./plans { choose, Limits, Money, Plan, Price, PriceList }
 import ./sales { Buyers, cents_earned, count_buyers, second_choices }
 import ./stability { Stability }
 
@@ -15,6 +15,18 @@ pub data Projection {
   revenue: Money,
   plans: List<PlanEffect>,
   stability: Stability,
+  undecided: Undecided,
+}
+
+// Each plan's other prices in the lists that earn as much as the best one.
+pub data Undecided { basic: List<Price>, standard: List<Price>, premium: List<Price> }
+
+spec fn Undecided.of_plan(self, plan: Plan) -> List<Price> {
+  match plan {
+    :basic => @basic
+    :standard => @standard
+    :premium => @premium
+  }
 }
 
 // What a plan sells, compared with the same price list without it.
@@ -39,6 +51,10 @@ fn effect_of(answers: [Limits], prices: PriceList, plan: Plan) -> PlanEffect {
   revenue = prices.of_plan(plan) * count_buyers(answers, prices).of_choice(plan)
   revenue_stolen = steals_from.revenue(prices)
   PlanEffect { plan, revenue, steals_from, revenue_stolen, revenue_added: revenue - revenue_stolen }
+}
+
+spec fn is_rising(prices: [Price]) -> Bool {
+  every at in 1..prices.size { prices[at - 1] < prices[at] }
 }
 
 pub fn make(grid: Grid, answers: [Limits]) -> Report {
@@ -79,6 +95,25 @@ pub fn make(grid: Grid, answers: [Limits]) -> Report {
     }
   }
 
+  // A price is undecided just if it isn't the best list's, and a list that has it earns as much.
+  claim if result.best is some(best) {
+    every plan: Plan {
+      every price: Price {
+        best.undecided.of_plan(plan).has(price)
+          == (price != best.prices.of_plan(plan) and any other: PriceList {
+            grid.offers(other)
+              and other.of_plan(plan) == price
+              and cents_earned(answers, other, none) == best.revenue.units
+          })
+      }
+    }
+  }
+
+  // They're listed lowest first, without repeats.
+  claim if result.best is some(best) {
+    every plan: Plan { is_rising(best.undecided.of_plan(plan)) }
+  }
+
   // A list that earns nothing is never called best.
   claim if result.best is some(best) { best.revenue > 0 }
 
@@ -101,6 +136,7 @@ pub fn make(grid: Grid, answers: [Limits]) -> Report {
     revenue,
     plans: Plan.all.map(plan => effect_of(answers, prices, plan)),
     stability: stability.measure(grid, prices, answers),
+    undecided: Undecided { basic: [], standard: [], premium: [] },
   }
 
   Report { answers: answers.size, best }

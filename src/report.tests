@@ -33,7 +33,8 @@ test "the report's JSON has each figure under its own name" {
       `{"plan":"premium","revenue":100.00,"steals_from":{"basic":2,"standard":0,"premium":0,`,
       `"nothing":0},"revenue_stolen":20.00,"revenue_added":80.00}],`,
       `"stability":{"resamples":1000,"still_best":1000,"revenue_low":100.00,`,
-      `"revenue_high":100.00,"rivals":[]}}}`,
+      `"revenue_high":100.00,"rivals":[]},`,
+      `"undecided":{"basic":[],"standard":[],"premium":[]}}}`,
     ].join("")
 }
 
@@ -73,7 +74,7 @@ fn model_revenue(answers: [Triple], prices: Triple) -> Int {
   answers.sum(limits => prices.get(model_choice(limits, prices, [0, 1, 2])) else 0)
 }
 
-fn model_best(tiers: [Few; 3], answers: [Triple]) -> Triple? {
+fn model_lists(tiers: [Few; 3]) -> List<Triple> {
   var lists = List<Triple>()
   for a in tiers[0] {
     for b in tiers[1] {
@@ -81,9 +82,22 @@ fn model_best(tiers: [Few; 3], answers: [Triple]) -> Triple? {
     }
   }
 
-  lists
-    .filter(list => list.is_sorted() and model_revenue(answers, list) > 0)
+  lists.filter(list => list.is_sorted())
+}
+
+fn model_best(tiers: [Few; 3], answers: [Triple]) -> Triple? {
+  model_lists(tiers)
+    .filter(list => model_revenue(answers, list) > 0)
     .min_by(list => (-model_revenue(answers, list), list[0], list[1], list[2]))
+}
+
+fn model_undecided(tiers: [Few; 3], answers: [Triple], best: Triple, tier: Int) -> List<Dollars> {
+  amounts: List<Dollars> = [0, 1, 2, 3, 4, 5]
+  amounts.filter(
+    amount => amount != best[tier] and model_lists(tiers).any(list => {
+      list[tier] == amount and model_revenue(answers, list) == model_revenue(answers, best)
+    })
+  )
 }
 
 fn price(dollars: Dollars) -> Price { Money.units(dollars * 100) }
@@ -107,7 +121,9 @@ test "the report agrees with a plain model" (tiers: [Few; 3], answers: List<Trip
   expect Plan.all.map(plan => best.prices.of_plan(plan)) == prices.map(price)
   expect best.revenue.units == 100 * model_revenue(answers, prices)
   expect best.plans.sum(effect => effect.revenue) == best.revenue
+  undecided = [best.undecided.basic, best.undecided.standard, best.undecided.premium]
   for tier in 0..3 {
+    expect undecided[tier] == model_undecided(tiers, answers, prices, tier).map(price)
     buyers = answers.filter(limits => model_choice(limits, prices, [0, 1, 2]) == tier)
     others = [0, 1, 2].filter(other => other != tier)
     instead = buyers.map(limits => model_choice(limits, prices, others))
