@@ -15,9 +15,6 @@ SPEC.md is a short brief. These are the places where it's silent, and what was d
 4. **When does a test close?** When its founders close it. There's no deadline.
 5. **Does a prospect buy at exactly their limit?** Yes, since it's "the most they'd pay". Buying
    nothing isn't a plan, so it doesn't win that tie.
-7. **Is a list steady if others always tie with it?** Taken as yes. If nobody buys premium at 50 or
-   at 90, the report gives 50, with `still_best` at 1,000 and no rivals, though nothing favors it.
-   Should it say which prices the answers leave undecided?
 8. **May anyone sign up?** Taken as yes. The quotas are for each account, so two at their worst fill
    a server of 256 MB, and then nobody can answer. The replies that are kept for a day under
    idempotency keys are outside the quotas, and one account's took half of that server. Should
@@ -36,6 +33,8 @@ SPEC.md is a short brief. These are the places where it's silent, and what was d
 7. Only we can see or change our tests.
 8. Inviting someone never ends a token unless we asked for a new one, and no reply to it tells us
    who has answered.
+9. A price is listed as undecided just if it isn't the best list's, and a list in our grid with that
+   price for that plan earns exactly as much.
 
 ## Other rules
 - Of two plans with the same price that leave the same value, a prospect takes the lower tier.

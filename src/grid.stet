@@ -1,6 +1,6 @@
-// The prices that a test tries, and the search for the list that earns most.
+// The prices that a test tries, and the search for the lists that earn most.
 import json { Json }
-import ./plans { Limits, Price, PriceList }
+import ./plans { Limits, Money, Price, PriceList }
 import ./sales { cents_earned, count_buyers }
 
 pub type Candidates = List<Price> where 1 <= it.size <= 10, "must have 1 to 10 prices"
@@ -56,24 +56,41 @@ pub fn Grid.price_lists(self) -> List<PriceList> {
   lists.sorted_by(prices => (prices.basic, prices.standard, prices.premium))
 }
 
-// Returns the list that earns most, and of several the one with the lowest prices.
-pub fn Grid.best(self, answers: [Limits]) -> PriceList? {
-  claim if result is some(best) { @offers(best) }
+// Returns every list that earns most, with the lowest prices first.
+pub fn Grid.best_lists(self, answers: [Limits]) -> List<PriceList> {
+  claim every best in result { @offers(best) }
   claim every other: PriceList {
     if @offers(other) {
-      result is some(best)
-        and cents_earned(answers, best, none) >= cents_earned(answers, other, none)
+      result.size > 0
+        and cents_earned(answers, other, none) <= cents_earned(answers, result[0], none)
+        and result.has(other)
+          == (cents_earned(answers, other, none) == cents_earned(answers, result[0], none))
     }
   }
 
-  claim every other: PriceList {
-    if @offers(other)
-        and result is some(best)
-        and cents_earned(answers, other, none) == cents_earned(answers, best, none) {
-      best.is_no_higher_than(other)
+  claim every other in result { result[0].is_no_higher_than(other) }
+
+  var leaders = List<PriceList>(), most: Money = 0
+  lists = @price_lists()
+  for at, prices in lists {
+    // The leaders are just the lists so far that earn `most`, and none of those earns more.
+    invariant (at == 0 and most == 0) or leaders.size > 0
+    invariant every done in 0..at { cents_earned(answers, lists[done], none) <= most.units }
+    invariant every other: PriceList {
+      leaders.has(other)
+        == (lists[..at].has(other) and cents_earned(answers, other, none) == most.units)
     }
+
+    invariant every other in leaders { leaders[0].is_no_higher_than(other) }
+
+    revenue = count_buyers(answers, prices).revenue(prices)
+    if revenue > most {
+      leaders.clear()
+      most = revenue
+    }
+
+    if revenue == most { leaders.push(prices) }
   }
 
-  // `max_by` keeps the first of a tie.
-  @price_lists().max_by(prices => count_buyers(answers, prices).revenue(prices))
+  leaders
 }

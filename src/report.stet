@@ -57,6 +57,21 @@ spec fn is_rising(prices: [Price]) -> Bool {
   every at in 1..prices.size { prices[at - 1] < prices[at] }
 }
 
+// Returns the plan's prices in `lists`, apart from the one in `best`.
+fn other_prices(lists: [PriceList], best: PriceList, plan: Plan) -> List<Price> {
+  claim every price: Price {
+    result.has(price)
+      == (price != best.of_plan(plan) and any list in lists { list.of_plan(plan) == price })
+  }
+
+  claim is_rising(result)
+
+  var prices = lists.map(list => list.of_plan(plan)).filter(price => price != best.of_plan(plan))
+  prices.sort()
+  prices.dedup()
+  prices
+}
+
 pub fn make(grid: Grid, answers: [Limits]) -> Report {
   claim result.answers == answers.size
 
@@ -125,7 +140,8 @@ pub fn make(grid: Grid, answers: [Limits]) -> Report {
   }
 
   no_sales = Report { answers: answers.size, best: none }
-  prices = grid.best(answers) else return no_sales
+  best_lists = grid.best_lists(answers)
+  prices = best_lists.first() else return no_sales
   buyers = count_buyers(answers, prices)
   revenue = buyers.revenue(prices)
   if revenue == 0 { return no_sales }
@@ -136,7 +152,11 @@ pub fn make(grid: Grid, answers: [Limits]) -> Report {
     revenue,
     plans: Plan.all.map(plan => effect_of(answers, prices, plan)),
     stability: stability.measure(grid, prices, answers),
-    undecided: Undecided { basic: [], standard: [], premium: [] },
+    undecided: Undecided {
+      basic: other_prices(best_lists, prices, :basic),
+      standard: other_prices(best_lists, prices, :standard),
+      premium: other_prices(best_lists, prices, :premium),
+    },
   }
 
   Report { answers: answers.size, best }

@@ -43,6 +43,26 @@ test "no list is called best if none earns anything" {
   expect make(one_list, [says(9.99, 19.99, 49.99)]) == Report { answers: 1, best: none }
 }
 
+// Standard at 60 ties only with premium at 90, and no list that's in order has 95.
+test "an undecided price may need another to change with it, and is listed once" {
+  grid = Grid { basic: [10], standard: [95, 60, 30], premium: [90, 50, 90] }
+  best = make(grid, [says(10, 10, 10)]).best else panic("there are sales")
+  expect best.prices == PriceList(10, 30, 50)
+  expect best.undecided == Undecided { basic: [], standard: [60], premium: [90] }
+}
+
+test "a price that people would pay is undecided too, until an answer breaks the tie" {
+  grid = Grid { basic: [10, 20], standard: [30], premium: [50] }
+  tied = make(grid, [says(10, 0, 0), says(20, 0, 0)]).best else panic("there are sales")
+  expect tied.prices == PriceList(10, 30, 50) and tied.revenue == 20
+  expect tied.undecided == Undecided { basic: [20], standard: [], premium: [] }
+
+  settled =
+    make(grid, [says(10, 0, 0), says(20, 0, 0), says(10, 0, 0)]).best else panic("there are sales")
+  expect settled.revenue == 30
+  expect settled.undecided == Undecided { basic: [], standard: [], premium: [] }
+}
+
 // Basic at 50 wins whenever the one big spender is drawn, which has a chance of 1 - (3/4)^4, or
 // 68.4%. Three standard errors of 1,000 resamples are 44. They're drawn three times or more in
 // 5.1% of resamples, which is about where the range ends.

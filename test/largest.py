@@ -56,12 +56,16 @@ try:
     report = ok("GET", f"{path}/report", founder)
     print(f"the report took {time.monotonic() - began:.2f} s")
 
-    best = min(itertools.product(*GRID), key=lambda prices: (-revenue(prices), prices))
+    earned = {prices: revenue(prices) for prices in itertools.product(*GRID)}
+    best = min(earned, key=lambda prices: (-earned[prices], prices))
     buyers = Counter(choice(limits, best) for limits in ANSWERS)
     assert report["answers"] == PROSPECTS
     assert [report["best"]["prices"][plan] * 100 for plan in PLANS] == list(best)
     assert [report["best"]["buyers"][plan] for plan in PLANS] == [buyers[t] for t in range(3)]
     assert report["best"]["revenue"] * 100 == revenue(best)
+    for tier, plan in enumerate(PLANS):
+        tied = {prices[tier] for prices in earned if earned[prices] == earned[best]} - {best[tier]}
+        assert [price * 100 for price in report["best"]["undecided"][plan]] == sorted(tied)
 
     # At that list they all buy one plan, so every resample of 5,000 earns the same.
     assert len(buyers) == 1
