@@ -52,6 +52,31 @@ fn answer(prospect: TestClient, basic: Str, standard: Str, premium: Str) -> Repl
   )
 }
 
+const right_code = "correct horse battery"
+
+data JoinBody is json.Json { name: Text, password: Text, join_code: Text? }
+
+fn post_join(name: Str, sent: Text?) -> Reply {
+  body = JoinBody { name, password: "{name} password", join_code: sent }
+  anonymous().post("/join", json.encode(body))
+}
+
+test "once a join code is set, joining needs it and logging in doesn't" with scenarios {
+  with_server(() => {
+    _ = sign_up("acme")
+    start(["JOIN_CODE={right_code}"])
+    for name in ["acme", "bolt"] {
+      expect_refusal(post_join(name, none), 403, "bad_join_code")
+      expect_refusal(post_join(name, "Correct horse battery"), 403, "bad_join_code")
+    }
+
+    expect anonymous().post("/login", "name=bolt&password=bolt+password", :form).status() == 401
+    expect as_user("bolt").with_login(post_join("bolt", right_code)).post("/tests", acme).status()
+      == 201
+    expect log_in("acme").post("/tests", acme).status() == 201
+  })
+}
+
 test "a test is created once for each idempotency key, even across a crash" with scenarios {
   with_server(() => {
     ann = sign_up("ann").with_header("idempotency-key", "k")
