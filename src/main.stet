@@ -12,6 +12,7 @@ import server/private_rows
 import server/saved_state
 import ./accounts
 import ./founders
+import ./join_code { JoinPolicy }
 import ./privacy
 import ./prospects
 import ./state { database }
@@ -20,7 +21,17 @@ import ./state { database }
 claim never uses private_rows.read_as except [state.State.unseal_answers]
 claim never uses private_rows.Private.read_for_index
 
+// These other ways to make an account would get around the join code.
+claim never uses members.add_account
+claim never uses members.sign_up
+claim never uses members.sign_up_and_log_in
+claim never uses members.sign_up_with_identity
+claim never uses members.sign_up_as_guest
+
 fn add_routes(edit router: http.Router<Text>) {
+  // No route signs anyone up until that same request has passed the check of the join code.
+  claim before members.sign_up_by_name(request, _) { JoinPolicy.check(_, request) returned _ }
+
   // A store that's short of memory refuses to add a row but will replace one, which would show who
   // has answered. So a route has to settle whether there's room first, and alike for everyone.
   claim before state.State.save_answer(_, _, _) { config.has_memory_for_growth(_) returned true }
