@@ -15,10 +15,6 @@ SPEC.md is a short brief. These are the places where it's silent, and what was d
 4. **When does a test close?** When its founders close it. There's no deadline.
 5. **Does a prospect buy at exactly their limit?** Yes, since it's "the most they'd pay". Buying
    nothing isn't a plan, so it doesn't win that tie.
-8. **May anyone sign up?** Taken as yes. The quotas are for each account, so two at their worst fill
-   a server of 256 MB, and then nobody can answer. The replies that are kept for a day under
-   idempotency keys are outside the quotas, and one account's took half of that server. Should
-   joining need an invitation?
 9. **Does a late retry of an answer replace a newer one?** Taken as yes. That route ignores
    idempotency keys, since a founder could try a key to learn that someone had used it.
 
@@ -35,6 +31,8 @@ SPEC.md is a short brief. These are the places where it's silent, and what was d
    who has answered.
 9. A price is listed as undecided just if it isn't the best list's, and a list in our grid with that
    price for that plan earns exactly as much.
+10. While a join code is set, nobody gets an account without it. The code is in no reply, log or
+    saved data.
 
 ## Other rules
 - Of two plans with the same price that leave the same value, a prospect takes the lower tier.
@@ -52,5 +50,8 @@ SPEC.md is a short brief. These are the places where it's silent, and what was d
 - The same grid and answers always get the same report, resamples included.
 - A startup's founders share one account. It may have 100 tests and 20,000 invitations, with 5,000
   in one test. A title or a prospect's name has up to 200 characters, and a description 4,000.
+- The join code has to match exactly, with its case and spaces. It's checked before the name and the
+  password, and a body that it can't be read from gets the same 403. If none is set, one that's sent
+  is ignored.
 - A report is worked out on each request, so many large ones at once may get 429.
 - Once 70% of the server's memory is in use, every answer gets 507, whether it's new or not.

@@ -1,8 +1,10 @@
 // Founders sign up, log in and leave here.
+import settings
 import server/account
 import server/http { Anyone, NoLimit, Request, Response, SignedIn }
 import server/members
 import server/verbs { Verbs }
+import ./join_code { JoinPolicy }
 import ./state { database, State }
 
 pub fn add_routes(edit router: http.Router<Text>) {
@@ -21,8 +23,10 @@ pub fn add_routes(edit router: http.Router<Text>) {
   )
 }
 
-// server/members limits these two itself.
+// server/members limits these two itself, though it never sees a wrong join code.
 fn join(_: Anyone<NoLimit>, request: Request) -> Response {
+  // This comes first, so that a stranger can't learn which names are taken here.
+  settings.Given<JoinPolicy>.get().check(request)
   members.sign_up_by_name(request, database)
 }
 

@@ -8,6 +8,8 @@ import server/http { Request }
 // With no code, anyone may join.
 pub type JoinPolicy { code: settings.Secret? }
 
+pub fn policy_from_settings() -> JoinPolicy { JoinPolicy { code: settings.secret("JOIN_CODE") } }
+
 // Refuses a request that doesn't have the code, if there is one.
 pub fn JoinPolicy.check(self, request: Request) {
   claim if @code is some(code) {

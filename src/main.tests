@@ -4,7 +4,8 @@ import tasks
 import server/access_test { Customer }
 import server/request_search
 import server/scenarios {
-  Reply, TestClient, anonymous, as_user, day, kill, set_disk_fault, start, wait,
+  Reply, TestClient, anonymous, as_user, checkpoint, count_writes_containing, day, kill,
+  send_sigterm, set_disk_fault, start, stored_rows, wait,
 }
 import server/two_worlds
 import ./grid { Grid }
@@ -74,6 +75,67 @@ test "once a join code is set, joining needs it and logging in doesn't" with sce
     expect as_user("bolt").with_login(post_join("bolt", right_code)).post("/tests", acme).status()
       == 201
     expect log_in("acme").post("/tests", acme).status() == 201
+  })
+}
+
+fn with_closed_server(scenario: fn()) {
+  scenarios.run(main, settings: ["JOIN_CODE={right_code}"], scenario)
+}
+
+type KeptSize = Int where 0 <= it <= 21
+
+// Each guess begins with some or all of the code.
+test "any other code gets the same refusal, and saves nothing" (kept: KeptSize, rest: Text)
+    with scenarios {
+  guess = "{right_code[..kept]}{rest}"
+  if guess == right_code { return }
+  with_closed_server(() => {
+    expect post_join("acme", right_code).status() == 200
+    (rows, refusal) = (stored_rows(), post_join("bolt", none))
+    for name in ["acme", "bolt", ""] { expect post_join(name, guess).body == refusal.body }
+    expect stored_rows() == rows
+  })
+}
+
+test "a join code that isn't text is wrong, and a form may have the right one" with scenarios {
+  with_closed_server(() => {
+    for field in ["null", "true", "7", "[]", "\{}", `"\u0000"`, `["correct horse battery"]`] {
+      body = `{"name":"bolt","password":"bolt password","join_code":X}`.replace("X", field)
+      expect_refusal(anonymous().post("/join", body), 403, "bad_join_code")
+    }
+
+    form = "name=bolt&password=bolt+password"
+    expect_refusal(anonymous().post("/join", form, :form), 403, "bad_join_code")
+    expect anonymous().post("/join", "{form}&join_code=correct+horse+battery", :form).status()
+      == 200
+  })
+}
+
+test "with no join code set, one that's sent is ignored" with scenarios {
+  with_server(() => { expect post_join("bolt", "anything").status() == 200 })
+}
+
+test "the join code is in no reply, log or saved data" with scenarios {
+  with_server(() => {
+    since = checkpoint()
+    start(["JOIN_CODE={right_code}"])
+    body = json.encode(JoinBody { name: "bolt", password: "bolt password", join_code: right_code })
+    retrying = anonymous().with_header("idempotency-key", "k")
+    replies = [
+      retrying.post("/join", body),
+      retrying.post("/join", body),
+      post_join("bolt", right_code),
+      post_join("", right_code),
+      post_join("cogs", "{right_code}!"),
+      anonymous().post("/join", body.trim_suffix("}")),
+      anonymous().post("/login", body),
+    ]
+
+    expect replies[0].status() == 200 and not replies.any(reply => reply.contains(right_code))
+
+    send_sigterm()  // The server writes whatever it has held back.
+    expect since.was_logged("logged in") and since.places_reached(right_code) == []
+    expect count_writes_containing("bolt") > 0 and count_writes_containing(right_code) == 0
   })
 }
 
