@@ -5,10 +5,24 @@ import sha256
 import server/account
 import server/http { Request }
 
+const min_chars = 16
+
 // With no code, anyone may join.
 pub type JoinPolicy { code: settings.Secret? }
 
-pub fn policy_from_settings() -> JoinPolicy { JoinPolicy { code: settings.secret("JOIN_CODE") } }
+pub fn policy_from_settings() -> JoinPolicy {
+  code = settings.secret("JOIN_CODE")
+  is_too_short = match code {
+    some(given) => given.expose().char_count() < min_chars
+    none => Env.names().has("JOIN_CODE")  // `settings` takes an empty variable for an unset one.
+  }
+
+  if is_too_short {
+    fail settings.invalid("JOIN_CODE", "must have at least {min_chars} characters")
+  }
+
+  JoinPolicy { code }
+}
 
 // Refuses a request that doesn't have the code, if there is one.
 pub fn JoinPolicy.check(self, request: Request) {

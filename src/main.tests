@@ -5,7 +5,7 @@ import server/access_test { Customer }
 import server/request_search
 import server/scenarios {
   Reply, TestClient, anonymous, as_user, checkpoint, count_writes_containing, day, kill,
-  send_sigterm, set_disk_fault, start, stored_rows, wait,
+  run_command, send_sigterm, set_disk_fault, start, stored_rows, wait,
 }
 import server/two_worlds
 import ./grid { Grid }
@@ -113,6 +113,20 @@ test "a join code that isn't text is wrong, and a form may have the right one" w
 
 test "with no join code set, one that's sent is ignored" with scenarios {
   with_server(() => { expect post_join("bolt", "anything").status() == 200 })
+}
+
+test "the server starts only if its join code has 16 characters" with scenarios {
+  scenarios.run(main, autostart: false, () => {
+    // The last has 30 bytes.
+    for short in ["fifteen letters", "", "é".repeat(15)] {
+      refusal = run_command("JOIN_CODE='{short}'")
+      expect refusal.exit_code == 2 and refusal.stderr.contains("JOIN_CODE")
+      expect short == "" or not refusal.stderr.contains(short)
+    }
+
+    start(["JOIN_CODE=sixteen letters!"])
+    expect post_join("bolt", "sixteen letters!").status() == 200
+  })
 }
 
 test "the join code is in no reply, log or saved data" with scenarios {
