@@ -1,22 +1,7 @@
 # Notes
 
 ## Open questions
-SPEC.md is a short brief. These are the places where it's silent, and what was decided.
-
-1. **Does "see nothing" include how many have answered?** Taken as yes. While a test is open, no
-   reply to its founders depends on who has answered or what they said.
-2. **Do founders see single answers once it closes?** Taken as no: they get the report alone. But a
-   report on very few answers says much about each. Founders can also answer for anyone, by keeping
-   their token or inviting them again. If they overwrite all but Pat's with zeros, the report still
-   counts everyone, and its best price is Pat's limit, as near as the grid allows. A minimum number
-   of answers wouldn't stop that. Should the service send the tokens to prospects itself?
-3. **Who picks the grid?** The founders do, when they create the test. A grid made from the answers
-   would show what prospects said.
-4. **When does a test close?** When its founders close it. There's no deadline.
-5. **Does a prospect buy at exactly their limit?** Yes, since it's "the most they'd pay". Buying
-   nothing isn't a plan, so it doesn't win that tie.
-9. **Does a late retry of an answer replace a newer one?** Taken as yes. That route ignores
-   idempotency keys, since a founder could try a key to learn that someone had used it.
+None.
 
 ## Rules that must always hold
 1. The founders learn nothing about my answer until the test closes, and nobody else ever does.
@@ -35,6 +20,15 @@ SPEC.md is a short brief. These are the places where it's silent, and what was d
     saved data.
 
 ## Other rules
+- While a test is open, its founders don't see even how many have answered.
+- Once it closes they get the report alone, and no single answer, though a report on very few
+  answers says much about each.
+- The service sends no tokens itself. Founders hand them out, so they can answer for anyone by
+  keeping a token or asking for a new one, and can zero all answers but one to learn that one.
+- The founders pick the grid when they create the test, since one made from the answers would show
+  what prospects said.
+- A test closes when its founders close it. There's no deadline.
+- A prospect buys at exactly their limit. Buying nothing isn't a plan, so it doesn't win that tie.
 - Of two plans with the same price that leave the same value, a prospect takes the lower tier.
 - Of lists that earn the same, the best has the lowest basic price, then standard, then premium.
 - In a resample the best list keeps a tie, and a tie between other lists is settled as above.
@@ -43,6 +37,8 @@ SPEC.md is a short brief. These are the places where it's silent, and what was d
 - A prospect gives all three limits, which needn't rise with the tier. They're never shown the grid.
 - A prospect can replace their answer until the close, but can't read it back, since the founders
   may have kept the token.
+- A late retry of an answer replaces a newer one. That route ignores idempotency keys, since a
+  founder could try a key to learn that someone had used it.
 - A test has one invitation for each name, ignoring case and outer spaces. A new token can be had
   even in a full test. A closed test refuses both with 409 `test_closed`, whatever the name.
 - A token stops working as soon as its test, or its founder's account, is deleted.
@@ -50,6 +46,7 @@ SPEC.md is a short brief. These are the places where it's silent, and what was d
 - The same grid and answers always get the same report, resamples included.
 - A startup's founders share one account. It may have 100 tests and 20,000 invitations, with 5,000
   in one test. A title or a prospect's name has up to 200 characters, and a description 4,000.
+- The replies that are kept for a day under idempotency keys are outside those quotas.
 - The join code has to match exactly, with its case and spaces. It's checked before the name and the
   password, and a body that it can't be read from gets the same 403. If none is set, one that's sent
   is ignored.
