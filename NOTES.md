@@ -18,6 +18,12 @@ None.
    price for that plan earns exactly as much.
 10. While a join code is set, nobody gets an account without it. The code is in no reply, log or
     saved data.
+11. Founders who kept my link can't learn from it what I answered, or whether I did, and nothing
+    that they write can run or load anything in my browser.
+12. When the page says that my answer is saved, exactly the amounts that I typed are saved, each for
+    the plan that I typed it for.
+13. A link works just while its token does, and neither is in the server's log or saved data.
+14. A test's texts never change, so everyone answers the same question.
 
 ## Other rules
 - While a test is open, its founders don't see even how many have answered.
@@ -52,3 +58,10 @@ None.
   is ignored.
 - A report is worked out on each request, so many large ones at once may get 429.
 - Once 70% of the server's memory is in use, every answer gets 507, whether it's new or not.
+- A unit, a plan, or a plan's name or description may be left out, but null gets 400. Each text is
+  kept as it was sent, with its outer spaces.
+- On the page, digits are 0 to 9, leading zeros are allowed, and an outer space is any of Unicode's.
+- Only the link says whose page it is. A cookie or a bearer token that comes with it is ignored.
+- An ended link is reported before a closed test, that before a wrong amount, and that before a
+  lack of room.
+- If a fault leaves it unknown whether an answer was saved, the page says so, and asks for it again.
