@@ -10,11 +10,14 @@ import server/http { Created, Reply, Request, Response, SignedIn }
 import server/verbs { Verbs }
 import ./access
 import ./grid { Grid }
+import ./plan_texts { NewPlans, PlanTexts, Unit }
 import ./report { Report }
 import ./state { database, Description, Invitation, PriceTest, ProspectName, State, Status, Title }
 
 pub fn add_routes(edit router: http.Router<Text>) {
-  router.write("POST /tests", create)
+  // The longest texts take 89 KB if each character is sent as a pair of JSON escapes.
+  router.with(http.Options { max_body: 131_072 }, group => group.write("POST /tests", create))
+
   router.read("GET /tests", list)
   router.read("GET /tests/:id", show)
   router.write("DELETE /tests/:id", delete)
@@ -28,23 +31,40 @@ pub fn add_routes(edit router: http.Router<Text>) {
   )
 }
 
-pub data TestReply is Json { id: Text, title: Text, description: Text, grid: Grid, status: Status }
+pub data TestReply is Json {
+  id: Text,
+  title: Text,
+  description: Text,
+  unit: Text,
+  plans: PlanTexts,
+  grid: Grid,
+  status: Status,
+}
 
 fn test_reply(id: Str, price_test: PriceTest) -> TestReply {
   TestReply {
     id,
     title: price_test.title,
     description: price_test.description,
+    unit: price_test.unit,
+    plans: price_test.plans,
     grid: price_test.grid,
     status: price_test.status,
   }
 }
 
-pub data NewTest is Json { title: Title, description: Description = "", grid: Grid }
+pub data NewTest is Json {
+  title: Title,
+  description: Description = "",
+  unit: Unit = "",
+  plans: NewPlans = NewPlans {},
+  grid: Grid,
+}
 
 fn create(caller: SignedIn<Text>, request: Request, new: NewTest) -> Response {
   lowest = new.grid.price_lists().first()
   _ = error.check_field("grid", lowest, "must allow basic <= standard <= premium")
+  new.plans.with_defaults().check_names_differ()
   database.write(request, caller, (state, tx) => {
     id = tx.new_id()
     add_test(edit state, tx.user_id, id, new)
@@ -56,7 +76,14 @@ pub fn add_test(edit state: State, founder: Str, id: Str, new: NewTest) -> Respo
     and added.grid == new.grid
     and added.status is :open
 
-  price_test = PriceTest { title: new.title, description: new.description, grid: new.grid }
+  price_test = PriceTest {
+    title: new.title,
+    description: new.description,
+    unit: new.unit,
+    plans: new.plans.with_defaults(),
+    grid: new.grid,
+  }
+
   state.tests.insert((founder, id), price_test)
   Created(test_reply(id, price_test)).respond()
 }

@@ -194,6 +194,72 @@ test "a grid needs 1 to 10 prices a plan, in whole cents, and a list that's in o
   })
 }
 
+// Returns a new test's body, with these fields and a grid whose only list is 10, 30 and 50.
+fn acme_with(fields: Str) -> Text {
+  acme.replace("10,18", "10").replace(`"grid"`, "{fields},\"grid\"")
+}
+
+const solo_and_firm = `"unit":"US dollars a month",`
+  + `"plans":{"basic":{"name":"Solo","description":"One seat\nFive projects"},`
+  + `"premium":{"name":"Firm"}}`
+
+test "every reply with a test's description has its unit and all three plans" with scenarios {
+  with_server(() => {
+    ann = sign_up("ann")
+    created = ann.post("/tests", acme_with(solo_and_firm))
+    path = "/tests/{created.text_at("id")}"
+    expected = `{"basic":{"name":"Solo","description":"One seat\nFive projects"},`
+      + `"standard":{"name":"Standard","description":""},`
+      + `"premium":{"name":"Firm","description":""}}`
+
+    invitation = invite(ann, path, "pat").get("/invitation")
+    for reply in [created, ann.get(path), invitation, ann.post("{path}/close", "")] {
+      expect reply.text_at("unit") == "US dollars a month" and reply.json_at("plans") == expected
+    }
+
+    expect ann.get("/tests").json_at("tests.0") == ann.get(path).body
+
+    plain = ann.post("/tests", acme)
+    expect plain.text_at("unit") == "" and plain.text_at("plans.basic.name") == "Basic"
+    expect plain.json_at("plans.premium") == `{"name":"Premium","description":""}`
+  })
+}
+
+fn basic_with(field: Str, text: Str) -> Text {
+  "\"plans\":{json.object().object("basic", json.object().put(field, text)).finish()}"
+}
+
+test "plans need different names, and their texts have limits" with scenarios {
+  with_server(() => {
+    ann = sign_up("ann")
+    refused = [
+      basic_with("name", " standard"),
+      basic_with("name", "PREMIUM"),
+      `"plans":{"standard":{"name":"Café"},"premium":{"name":"CAFE\u0301 "}}`,
+      basic_with("name", ""),
+      basic_with("name", "   "),
+      basic_with("name", "é".repeat(61)),
+      basic_with("description", "é".repeat(1_001)),
+      "\"unit\":\"{"é".repeat(41)}\"",
+      `"plans":{"gold":{}}`,
+      `"plans":{"basic":{"name":null}}`,
+    ]
+
+    for fields in refused { expect ann.post("/tests", acme_with(fields)).status() == 400 }
+    expect ann.get("/tests").int_at("tests.size") == 0
+
+    accepted = [
+      basic_with("name", "é".repeat(60)),
+      basic_with("description", "é".repeat(1_000)),
+      "\"unit\":\"{"é".repeat(40)}\"",
+      `"plans":{"basic":{"name":"Standard"},"standard":{"name":"Basic"}}`,
+      `"plans":{}`,
+    ]
+
+    for fields in accepted { expect ann.post("/tests", acme_with(fields)).status() == 201 }
+  })
+}
+
 test "an invitation shows the test without its grid, and opens nothing else" with scenarios {
   with_server(() => {
     ann = sign_up("ann")

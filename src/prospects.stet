@@ -11,6 +11,7 @@ import server/http { Request, SignedIn }
 import server/rules
 import server/verbs { Verbs }
 import ./access
+import ./plan_texts { PlanTexts }
 import ./plans { Limits, Price }
 import ./state { database, State, Status }
 
@@ -35,7 +36,13 @@ pub fn sign_in(request: http.SignInRequest) -> auth.SignIn<Text> {
   auth.restrict_to_routes_of_kind("prospect", outcome)
 }
 
-pub data InvitationReply is Json { title: Text, description: Text, status: Status }
+pub data InvitationReply is Json {
+  title: Text,
+  description: Text,
+  unit: Text,
+  plans: PlanTexts,
+  status: Status,
+}
 
 fn show(caller: SignedIn<Text>, request: Request) -> InvitationReply {
   database.read(request, state => show_invitation(state, caller.id))
@@ -47,6 +54,8 @@ pub fn show_invitation(state: State, prospect: Str) -> InvitationReply {
     succeeds
       and result.title == own.title
       and result.description == own.description
+      and result.unit == own.unit
+      and result.plans == own.plans
       and result.status == own.status
   } else {
     fails
@@ -56,6 +65,8 @@ pub fn show_invitation(state: State, prospect: Str) -> InvitationReply {
   InvitationReply {
     title: price_test.title,
     description: price_test.description,
+    unit: price_test.unit,
+    plans: price_test.plans,
     status: price_test.status,
   }
 }

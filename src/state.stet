@@ -9,6 +9,7 @@ import server/saved_state { Tx }
 import server/store
 import ./access
 import ./grid { Grid }
+import ./plan_texts { PlanTexts, Unit }
 import ./plans { Limits }
 
 const max_tests_per_founder = 100
@@ -20,8 +21,15 @@ pub type Description = Text where it.char_count() <= 4_000
 
 pub type Status = open | closed
 
-// Prospects are shown the title and the description, but not the grid, which would sway them.
-pub data PriceTest { title: Title, description: Description, grid: Grid, status: Status = :open }
+// Prospects are shown the texts, but not the grid, which would sway them.
+pub data PriceTest {
+  title: Title,
+  description: Description,
+  grid: Grid,
+  status: Status = :open,
+  unit: Unit = "",
+  plans: PlanTexts = PlanTexts {},
+}
 
 // The founder's id, and then the test's.
 pub type TestKey = (Text, Text)
@@ -113,14 +121,14 @@ pub State is saved_state.Stored {
 
     tests_only_close = tests.all_changes(before.tests, (_, old_test, new_test) => {
       match (old_test, new_test) {
-        (some(was), some(now)) =>
-          now.grid == was.grid and (was.status is :open or now.status is :closed)
+        (some(was), some(now)) => now == PriceTest { ..was, status: now.status }
+          and (was.status is :open or now.status is :closed)
         _ => true
       }
     })
 
     kept_tests_only_close =
-      tx.keeps_rule("a test keeps its grid, and never reopens", tests_only_close)
+      tx.keeps_rule("a test keeps its grid and its texts, and never reopens", tests_only_close)
     proved require kept_tests_only_close
 
     answers_are_sealed = answers.all_changes(

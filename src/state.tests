@@ -72,6 +72,17 @@ test "a test keeps its grid, and never reopens" {
   expect not closed.allows("ann", state => state.tests.put(anns_test, sample))
 }
 
+test "a test keeps its texts" {
+  reworded = each(
+    PriceTest { ..sample, title: "Bolt" },
+    PriceTest { ..sample, description: "New" },
+    PriceTest { ..sample, unit: "euros" },
+    PriceTest { ..sample, plans: PlanTexts { premium: plan_texts.PlanText { name: "Firm" } } },
+  )
+
+  expect not with_open_test().allows("ann", state => state.tests.put(anns_test, reworded))
+}
+
 test "an answer is written by its prospect while the test is open" {
   (open, closed) = (with_open_test(), with_closed_test())
   expect open.allows("pat", state => state.answer(anns_test, "pat", 20))

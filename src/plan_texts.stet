@@ -1,0 +1,50 @@
+// What the founders tell prospects about each plan.
+import error
+import json { Json }
+import unicode
+
+pub type Unit = Text where it.char_count() <= 40
+
+pub type PlanName = Text
+  where it.char_count() <= 60 and not unicode.trim(it).is_empty(), "must have 1 to 60 characters"
+
+pub type PlanDescription = Text where it.char_count() <= 1_000
+
+pub data PlanText { name: PlanName, description: PlanDescription = "" }
+
+pub data PlanTexts {
+  basic: PlanText = PlanText { name: "Basic" },
+  standard: PlanText = PlanText { name: "Standard" },
+  premium: PlanText = PlanText { name: "Premium" },
+}
+
+pub PlanTexts is Json
+
+pub data NewPlan { name: PlanName? = none, description: PlanDescription = "" }
+pub NewPlan is Json { null_is_none = false }
+
+pub data NewPlans is Json {
+  basic: NewPlan = NewPlan {},
+  standard: NewPlan = NewPlan {},
+  premium: NewPlan = NewPlan {},
+}
+
+fn NewPlan.with_default(self, usual: PlanText) -> PlanText {
+  PlanText { name: @name else usual.name, description: @description }
+}
+
+pub fn NewPlans.with_defaults(self) -> PlanTexts {
+  usual = PlanTexts {}
+  PlanTexts {
+    basic: @basic.with_default(usual.basic),
+    standard: @standard.with_default(usual.standard),
+    premium: @premium.with_default(usual.premium),
+  }
+}
+
+pub fn PlanTexts.check_names_differ(self) {
+  names = [@basic, @standard, @premium].map(plan => unicode.name_key(plan.name))
+  if Set.of(names).size < names.size {
+    fail error.bad_request("The three plans' names must differ.")
+  }
+}
