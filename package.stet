@@ -7,5 +7,7 @@ limits src/main.stet
   // `including` lets an operator link a subfolder to another disk, which they name in MORE_DATA.
   may edit ($DATA or data) including $MORE_DATA
   only src/join_code may use settings.Secret.expose
+  // These put a token in a link, and take it out again.
+  only src/links may use new_token.any_token_text, credentials.any_from_text
   // That would exempt a change from the proofs of the rules on stored data.
   nobody may use saved_state.Tx.skip_proof

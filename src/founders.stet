@@ -10,6 +10,7 @@ import server/http { Created, Reply, Request, Response, SignedIn }
 import server/verbs { Verbs }
 import ./access
 import ./grid { Grid }
+import ./links
 import ./plan_texts { NewPlans, PlanTexts, Unit }
 import ./report { Report }
 import ./state { database, Description, Invitation, PriceTest, ProspectName, State, Status, Title }
@@ -140,7 +141,7 @@ fn invite(caller: SignedIn<Text>, request: Request, id: Str, invitee: Invitee) -
     add_invitation(edit state, tx.user_id, id, invitation, invitee.new_token, new_id)
   })
 
-  response.with_token("token", token)
+  response.with_token("token", token).with_token("link", links.link_for(token))
 }
 
 // A new token keeps its prospect's id, so that their answer stays and they still count once. Only a

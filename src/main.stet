@@ -2,6 +2,7 @@
 // earns most. NOTES.md lists the rules that must always hold.
 
 import cores
+import error
 import settings
 import system
 import server/auth
@@ -13,6 +14,7 @@ import server/saved_state
 import ./accounts
 import ./founders
 import ./join_code { JoinPolicy }
+import ./links
 import ./privacy
 import ./prospects
 import ./state { database }
@@ -39,15 +41,27 @@ fn add_routes(edit router: http.Router<Text>) {
   accounts.add_routes(edit router)
   founders.add_routes(edit router)
   prospects.add_routes(edit router)
+  links.add_routes(edit router)
   router.health("/healthz", () => true)
 }
 
 fn sign_in(request: http.SignInRequest) -> auth.SignIn<Text> {
-  prospect = prospects.sign_in(request)
+  // At a link only its own token counts, whatever else the browser sends.
+  if links.sign_in(request.without_body().path) is some(outcome) { return outcome }
+
+  prospect = prospects.sign_in(request.bearer())
   if prospect is :known(_) {
     prospect
   } else {
     members.identify_caller(request, database.members())
+  }
+}
+
+fn error_response(request: http.Request, failure: error.Error) -> http.Response {
+  if links.is_link(request.path) {
+    links.error_page(failure)
+  } else {
+    http.coded_errors(request, failure)
   }
 }
 
@@ -75,7 +89,7 @@ fn main() {
         port,
         http_config,
         sign_in,
-        http.coded_errors,
+        error_response,
         add_routes,
         store: database.upkeep(),
       )

@@ -9,6 +9,7 @@ import server/scenarios {
 }
 import server/two_worlds
 import ./grid { Grid }
+import ./page_reader { Page, read_page }
 import ./plans { Limits, Money, Price }
 import ./report as reports
 
@@ -758,6 +759,107 @@ test "an answer that races the test's deletion is accepted or cleanly refused" w
   })
 }
 
+fn link_for(founder: TestClient, path: Str, name: Str, new_token: Bool? = none) -> Text {
+  post_invitation(founder, path, name, new_token).text_at("link")
+}
+
+fn open_link(link: Str) -> Page { read_page(anonymous().get(link)) }
+
+fn create_test_from(founder: TestClient, body: Str) -> Text {
+  "/tests/{founder.post("/tests", body).text_at("id")}"
+}
+
+test "a link shows the plans with empty boxes, and no price or prospect's name" with scenarios {
+  with_server(() => {
+    ann = sign_up("ann")
+    invited = post_invitation(ann, create_test_from(ann, acme_with(solo_and_firm)), "Pat (stingy)")
+    expect invited.text_at("link") == "/answer/{invited.text_at("token")}"
+
+    var from_webmail = anonymous().with_cookies()
+    rows = stored_rows()
+    reply = from_webmail.get_cross_site(invited.text_at("link"))
+    expect reply.status() == 200 and stored_rows() == rows
+    for hidden in ["stingy", "10", "30", "50"] { expect not reply.body.contains(hidden) }
+
+    page = read_page(reply)
+    expect page.boxes.map(box => box.label) == ["Solo", "Standard", "Firm"]
+    expect page.boxes.all(
+      box => box.value == "" and box.described_as.contains("US dollars a month")
+    )
+    for said in ["Acme", "One seat\nFive projects", "Enter 0", "replaces", "only a report"] {
+      expect page.text.contains(said)
+    }
+  })
+}
+
+test "whatever the founders write is shown as text" with scenarios {
+  with_server(() => {
+    ann = sign_up("ann")
+    (title, name) = ("<script>alert(1)</script>", `"><b>R&D`)
+    description = `<img src="https://acme.example/seen">`
+    fields = "\"description\":{json.quote(description)},\"unit\":{json.quote(name)},{basic_with("name", name)}"
+    link = link_for(ann, create_test_from(ann, acme_with(fields).replace("Acme", title)), "pat")
+
+    reply = anonymous().get(link)
+    page = read_page(reply)
+    expect page.text.contains(title) and page.text.contains(description)
+    expect page.boxes[0].label == name and page.boxes[0].described_as.contains(name)
+    expect page.tags == open_link(link_for(ann, create_test(ann), "pat")).tags
+    expect page.tags.all(
+      tag => tag.name != "script" and tag.get("src") is none and tag.get("href") is none
+    )
+    expect reply.header("content-security-policy").contains("default-src 'none'; script-src 'none'")
+    expect reply.header("referrer-policy") == "same-origin"
+    expect reply.header("cache-control").contains("no-store")
+  })
+}
+
+test "a closed test's link shows its title, and no boxes" with scenarios {
+  with_server(() => {
+    ann = sign_up("ann")
+    path = create_test(ann)
+    link = link_for(ann, path, "pat")
+    _ = close_and_report(ann, path)
+    page = open_link(link)
+    expect page.text.contains("Acme") and page.text.contains("This test has closed")
+    expect page.boxes == []
+  })
+}
+
+test "a link that has ended is at once no better than a made-up one" with scenarios {
+  with_server(() => {
+    (ann, bo) = (sign_up("ann"), sign_up("bo"))
+    (path, deleted) = (create_test(ann), create_test(ann))
+    ended = [
+      link_for(ann, path, "pat"),
+      link_for(ann, deleted, "pat"),
+      link_for(bo, create_test(bo), "pat"),
+    ]
+    quinn = invite(ann, path, "quinn")
+    renewed = link_for(ann, path, "pat", new_token: true)
+    expect ann.delete(deleted).status() == 204 and bo.delete("/me").status() == 204
+
+    made_up = anonymous().get("/answer/invite_{"0".repeat(32)}")
+    expect read_page(made_up).text.contains("This link doesn't work")
+    session = anonymous().post("/login", "name=ann&password=ann+password", :form).text_at("token")
+    mangled: List<Text> = [
+      "/answer/",
+      "/answer/x",
+      "/answer/%ff",
+      "{renewed}/x",
+      "/answer/{session}",
+    ]
+    for link in ended + mangled {
+      for client in [anonymous(), ann, quinn] {
+        reply = client.get(link)
+        expect reply.status() == 404 and reply.body == made_up.body
+      }
+    }
+
+    expect open_link(renewed).boxes.size == 3
+  })
+}
+
 // The next two tests find each route by themselves. If one of them can't make a request work, send
 // that route one here.
 fn set_up_customer(name: Str) -> Customer {
@@ -778,7 +880,12 @@ fn set_up_customer(name: Str) -> Customer {
 
 test "each route keeps startups apart" with scenarios {
   set_time_limit(5m)
-  access_test.run(with_server, set_up_customer)
+
+  // A link works for whoever has it, as its token does, and a founder's logging out doesn't end it.
+  access_test.run(with_server, set_up_customer, [
+    :shared_input("GET /answer/:token", "token"),
+    :outlives_removal("GET /answer/:token"),
+  ])
 }
 
 test "no sequence of requests breaks a rule" (seed: request_search.Seed) with scenarios {

@@ -2,6 +2,7 @@
 import error
 import json { Json }
 import unicode
+import ./plans { Plan }
 
 pub type Unit = Text where it.char_count() <= 40
 
@@ -19,6 +20,14 @@ pub data PlanTexts {
 }
 
 pub PlanTexts is Json
+
+pub fn PlanTexts.of_plan(self, plan: Plan) -> PlanText {
+  match plan {
+    :basic => @basic
+    :standard => @standard
+    :premium => @premium
+  }
+}
 
 pub data NewPlan { name: PlanName? = none, description: PlanDescription = "" }
 pub NewPlan is Json { null_is_none = false }

@@ -7,6 +7,7 @@ import error
 import json { Json }
 import server/auth
 import server/config
+import server/credentials
 import server/http { Request, SignedIn }
 import server/rules
 import server/verbs { Verbs }
@@ -23,8 +24,8 @@ pub fn add_routes(edit router: http.Router<Text>) {
   })
 }
 
-pub fn sign_in(request: http.SignInRequest) -> auth.SignIn<Text> {
-  outcome = auth.by_hash(request.bearer(), hash => {
+pub fn sign_in(token: credentials.Unverified?) -> auth.SignIn<Text> {
+  outcome = auth.by_hash(token, hash => {
     key = database.state().prospect_with_token(codec.hex(hash)) else return :unknown
     (founder, _, prospect) = key
 

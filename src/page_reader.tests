@@ -1,0 +1,43 @@
+// Reads back what a page shows, for the scenes in main.tests.
+import html
+import server/scenarios { Reply }
+
+pub data AmountBox { name: Text, label: Text, value: Text, described_as: Text, is_invalid: Bool }
+
+pub data Page { text: Text = "", tags: List<html.Tag> = [], boxes: List<AmountBox> = [] }
+
+pub fn read_page(reply: Reply) -> Page {
+  expect reply.header("content-type").starts_with("text/html")
+  var page = Page {}, labels = Map<Text, Text>(), by_id = Map<Text, Text>()
+  var inside: html.Tag? = none
+  for token in html.tokens(reply.body) {
+    match token {
+      :start(tag) => {
+        page.tags.push(tag)
+        inside = tag
+      }
+      :text(text) => if inside is some(tag) and tag.name != "style" and tag.name != "title" {
+        page.text.add(text)
+        if tag.get("for") is some(id) { labels.get_or_insert(id, "").add(text) }
+        if tag.get("id") is some(id) { by_id.get_or_insert(id, "").add(text) }
+      }
+      :end(_) => {
+        page.text.add("\n")
+        inside = none
+      }
+      :comment(_) => {}
+    }
+  }
+
+  page.boxes = page.tags.filter(tag => tag.name == "input").map(tag => AmountBox {
+    name: tag.get("name") else "",
+    label: labels.get(tag.get("id") else "") else "",
+    value: tag.get("value") else "",
+    described_as: (tag.get("aria-describedby") else "").words()
+      .map(id => "{by_id.get(id) else ""}")
+      .join(" "),
+    is_invalid: tag.get("aria-invalid") == "true",
+  })
+
+  page
+}
