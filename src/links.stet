@@ -5,8 +5,9 @@ import server/auth
 import server/credentials
 import server/http { Request, Response, SignedIn }
 import server/verbs { Verbs }
-import ./pages
-import ./prospects
+import ./amount
+import ./pages { Typed }
+import ./prospects { Answer }
 import ./state { database }
 
 const prefix = "/answer/"
@@ -14,6 +15,7 @@ const prefix = "/answer/"
 pub fn add_routes(edit router: http.Router<Text>) {
   router.with(http.Options { caller_kinds: ["prospect"], sensitive: true }, group => {
     group.read("GET /answer/:token", open)
+    group.write("POST /answer/:token", submit)
   })
 }
 
@@ -35,12 +37,42 @@ fn open(caller: SignedIn<Text>, request: Request, _token: Str) -> Response {
   if shown.status is :open { pages.question(shown) } else { pages.closed(shown.title) }
 }
 
+fn submit(caller: SignedIn<Text>, request: Request, _token: Str, typed: Typed) -> Response {
+  shown = database.read(request, state => prospects.show_invitation(state, caller.id))
+  if shown.status is :closed { return pages.refused(:test_closed) }
+
+  given = answer_in(typed) else return pages.ask_again(shown, typed, :wrong_amount)
+  prospects.answer(caller, given) catch failure {
+    if failure.status != 507 or not failure.had_no_effect() { fail failure }
+    return pages.ask_again(shown, typed, :no_room)
+  }
+
+  pages.saved(shown.title)
+}
+
+fn answer_in(typed: Typed) -> Answer? {
+  Answer {
+    basic: try amount.parse(typed.basic),
+    standard: try amount.parse(typed.standard),
+    premium: try amount.parse(typed.premium),
+  }
+}
+
 // The page for any failure at a link, including the library's own refusals.
-pub fn error_page(failure: error.Error) -> Response {
-  // A path that can't be decoded gets 400.
-  if failure.status is 400 | 401 | 404 {
-    pages.dead_link()
-  } else {
-    pages.unavailable(failure.status)
+pub fn error_page(request: Request, failure: error.Error) -> Response {
+  if request.method != "POST" {
+    return match failure.status {
+      400 | 401 | 404 => pages.dead_link()  // A path that can't be decoded gets 400.
+      else => pages.unavailable(failure.status)
+    }
+  }
+
+  if not failure.had_no_effect() { return pages.unconfirmed(failure.status) }
+  match failure.status {
+    400 | 413 => pages.refused(:unreadable)
+    401 | 404 => pages.refused(:link_ended)
+    409 if failure.client_code() == "test_closed" => pages.refused(:test_closed)
+    507 => pages.refused(:no_room)
+    else => pages.failed(failure.status)
   }
 }

@@ -59,7 +59,7 @@ fn sign_in(request: http.SignInRequest) -> auth.SignIn<Text> {
 
 fn error_response(request: http.Request, failure: error.Error) -> http.Response {
   if links.is_link(request.path) {
-    links.error_page(failure)
+    links.error_page(request, failure)
   } else {
     http.coded_errors(request, failure)
   }

@@ -782,6 +782,7 @@ test "a link shows the plans with empty boxes, and no price or prospect's name" 
     for hidden in ["stingy", "10", "30", "50"] { expect not reply.body.contains(hidden) }
 
     page = read_page(reply)
+    expect page.boxes.map(box => box.name) == ["basic", "standard", "premium"]
     expect page.boxes.map(box => box.label) == ["Solo", "Standard", "Firm"]
     expect page.boxes.all(
       box => box.value == "" and box.described_as.contains("US dollars a month")
@@ -811,6 +812,9 @@ test "whatever the founders write is shown as text" with scenarios {
     expect reply.header("content-security-policy").contains("default-src 'none'; script-src 'none'")
     expect reply.header("referrer-policy") == "same-origin"
     expect reply.header("cache-control").contains("no-store")
+
+    saved = read_page(send_form(link, "1", "2", "3"))
+    expect saved.text.contains(title) and saved.text.contains("Your answer is saved")
   })
 }
 
@@ -856,7 +860,137 @@ test "a link that has ended is at once no better than a made-up one" with scenar
       }
     }
 
+    for link in ended {
+      expect send_form(link, "1", "2", "3").body == send_form("/answer/x", "1", "2", "3").body
+    }
+
     expect open_link(renewed).boxes.size == 3
+  })
+}
+
+fn form_body(basic: Str, standard: Str, premium: Str) -> Text {
+  "basic={basic.percent_encode()}&standard={standard.percent_encode()}"
+    + "&premium={premium.percent_encode()}"
+}
+
+fn send_form(link: Str, basic: Str, standard: Str, premium: Str) -> Reply {
+  anonymous().post(link, form_body(basic, standard, premium), :form)
+}
+
+fn says_saved(reply: Reply) -> Bool { reply.body.contains("Your answer is saved") }
+
+fn expect_not_saved(reply: Reply, why: Str) {
+  text = read_page(reply).text
+  expect text.contains("Your answer wasn't saved") and text.contains(why) and not says_saved(reply)
+}
+
+test "links in two tabs each answer for their own invitation" with scenarios {
+  with_server(() => {
+    ann = sign_up("ann")
+    path = create_test(ann)
+    (pat, quinn) = (link_for(ann, path, "pat"), link_for(ann, path, "quinn"))
+    var browser = each(anonymous(), ann, invite(ann, path, "rae")).with_cookies()
+    for link in [pat, quinn] { expect browser.get(link).status() == 200 }
+    expect says_saved(browser.post(pat, "basic=10&standard=+10.0+&premium=10.00"))
+    expect says_saved(browser.post(quinn, form_body("18", "25", "55")))
+
+    report = close_and_report(ann, path)
+    expect report.int_at("answers") == 2 and report.json_at("best.revenue") == "50.00"
+    expect report.json_at("best.prices") == `{"basic":18.00,"standard":30.00,"premium":50.00}`
+  })
+}
+
+test "a wrong amount gets a message beside its box, and nothing is saved" with scenarios {
+  with_server(() => {
+    ann = sign_up("ann")
+    path = create_test_from(ann, acme.replace("10,18", "19.99,20"))
+    link = link_for(ann, path, "pat")
+    expect answer(holder_of(link), "0", "0", "60").status() == 204
+    expect says_saved(send_form(link, "19.99", "0", "0"))
+    for bad in ["", "1,500", "$30", "-1", "30.001", "1e3", "1000000.01", ` "><b>&amp; `] {
+      reply = send_form(link, "20", bad, "0")
+      expect_not_saved(reply, "Correct each box")
+      boxes = read_page(reply).boxes
+      expect boxes.map(box => box.value) == ["20", bad, "0"]
+      expect boxes.map(box => box.is_invalid) == [false, true, false]
+      expect boxes.all(box => box.is_invalid == box.described_as.contains("Enter an amount"))
+    }
+
+    expect read_page(send_form(link, "x", "1", "")).boxes.map(box => box.is_invalid)
+      == [true, false, true]
+    expect_not_saved(send_form(link, "20", "0".repeat(70_000), "0"), "too long")
+    expect_not_saved(
+      anonymous().post(link, "basic=1&{form_body("20", "0", "0")}", :form),
+      "couldn't be read",
+    )
+
+    report = close_and_report(ann, path)
+    expect report.int_at("answers") == 1 and report.json_at("best.revenue") == "19.99"
+    expect report.json_at("best.prices.basic") == "19.99"
+  })
+}
+
+fn token_in(link: Str) -> Str { link.trim_prefix("/answer/") }
+
+fn holder_of(link: Str) -> TestClient {
+  as_user("holder").with_header("authorization", "Bearer {token_in(link)}")
+}
+
+test "an answer by the API replaces one from the page" with scenarios {
+  with_server(() => {
+    ann = sign_up("ann")
+    path = create_one_list_test(ann)
+    link = link_for(ann, path, "pat")
+    expect says_saved(send_form(link, "10", "0", "0"))
+    expect answer(holder_of(link), "0", "30", "0").status() == 204
+    report = close_and_report(ann, path)
+    expect report.int_at("answers") == 1 and report.json_at("best.revenue") == "30.00"
+  })
+}
+
+test "a form that's sent after the close isn't saved" with scenarios {
+  with_server(() => {
+    ann = sign_up("ann")
+    path = create_one_list_test(ann)
+    link = link_for(ann, path, "pat")
+    _ = close_and_report(ann, path)
+    for basic in ["10", "ten"] {
+      expect_not_saved(send_form(link, basic, "0", "0"), "This test has closed")
+    }
+
+    expect ann.get("{path}/report").int_at("answers") == 0
+  })
+}
+
+test "a form whose token has ended isn't saved" with scenarios {
+  with_server(() => {
+    ann = sign_up("ann")
+    path = create_one_list_test(ann)
+    link = link_for(ann, path, "pat")
+    expect says_saved(send_form(link, "0", "0", "60"))
+    expect open_link(link_for(ann, path, "pat", new_token: true)).boxes.size == 3
+    expect_not_saved(send_form(link, "10", "0", "0"), "This link doesn't work")
+    report = close_and_report(ann, path)
+    expect report.int_at("answers") == 1 and report.json_at("best.revenue") == "50.00"
+  })
+}
+
+// Pat's form repeats their saved answer, so it would be a founder's right guess.
+test "a full disk refuses every form alike, and keeps what was typed" with scenarios {
+  with_server(() => {
+    ann = sign_up("ann")
+    path = create_test(ann)
+    sent = ["pat", "quinn", "rae"].map(name => link_for(ann, path, name))
+    expect says_saved(send_form(sent[0], "1", "2", "3"))
+    expect says_saved(send_form(sent[1], "4", "5", "6"))
+    set_disk_fault(:full)
+    replies = sent.map(link => send_form(link, "1", "2", "3"))
+    for reply in replies {
+      expect_not_saved(reply, "no room")
+      expect reply.body == replies[0].body
+    }
+
+    expect read_page(replies[0]).boxes.map(box => box.value) == ["1", "2", "3"]
   })
 }
 
@@ -868,6 +1002,7 @@ fn set_up_customer(name: Str) -> Customer {
   _ = invite(owner, open, "{name}-prospect", new_token: false)
   prospect = invite(owner, open, "{name}-prospect", new_token: true)
   _ = answer(prospect, "18", "25", "55")
+  _ = send_form(link_for(owner, open, "{name}-browser"), "18", "25", "55")
 
   closed = create_test(owner, name)
   _ = answer(invite(owner, closed, "{name}-earlier"), "10", "0", "0")
@@ -885,6 +1020,8 @@ test "each route keeps startups apart" with scenarios {
   access_test.run(with_server, set_up_customer, [
     :shared_input("GET /answer/:token", "token"),
     :outlives_removal("GET /answer/:token"),
+    :shared_input("POST /answer/:token", "token"),
+    :outlives_removal("POST /answer/:token"),
   ])
 }
 

@@ -2,6 +2,7 @@
 import markup
 import server/http { Response }
 import server/page
+import ./amount
 import ./plans { Plan }
 import ./prospects { InvitationReply }
 
@@ -38,27 +39,52 @@ fn document(status: u16, title: Str, content: Html) -> Response {
     .header("x-robots-tag", "noindex")
 }
 
+// What's in the form's boxes. One that isn't sent is blank.
+pub data Typed is http.Form { basic: Text = "", standard: Text = "", premium: Text = "" }
+
+fn Typed.of_plan(self, plan: Plan) -> Str {
+  match plan {
+    :basic => @basic
+    :standard => @standard
+    :premium => @premium
+  }
+}
+
+// This gives no example, which would sway them.
+const amount_rule = "Enter an amount from 0 to one million, in digits, with no commas or symbols. "
+  + "It may end with a point and one or two digits."
+
 // The box takes plain text. A number box would guess at "1,500", and in some countries a phone's
 // decimal keypad has no point.
-fn plan_card(shown: InvitationReply, plan: Plan) -> Html {
+fn plan_card(shown: InvitationReply, plan: Plan, typed: Typed, wrong: [Plan]) -> Html {
   (id, texts) = (plan.name, shown.plans.of_plan(plan))
+  invalid = if wrong.has(plan) { "true" } else { "false" }
+  problem: Html = if wrong.has(plan) {
+    "<p class='problem' id='problem-{id}'>{amount_rule}</p>"
+  } else {
+    ""
+  }
+
   """
     <section class="card">
       <h2 class="theirs" dir="auto"><label for="{id}">{texts.name}</label></h2>
       <p class="theirs" dir="auto">{texts.description}</p>
       <p class="question" id="question-{id}">The most you'd pay</p>
       <div class="amount">
-        <input type="text" id="{id}" name="{id}" aria-describedby="question-{id} unit-{id}">
+        <input type="text" id="{id}" name="{id}" value="{typed.of_plan(plan)}"
+          aria-describedby="question-{id} unit-{id} problem-{id}" aria-invalid="{invalid}"
+          autofocus={wrong.first() == plan}>
         <span class="theirs" dir="auto" id="unit-{id}">{shown.unit}</span>
       </div>
+      {problem}
     </section>
     """
 }
 
 // The form posts to its own address, so each tab answers for its own link.
-pub fn question(shown: InvitationReply) -> Response {
-  cards = Plan.all.map(plan => plan_card(shown, plan))
-  document(200, shown.title, """
+fn form(shown: InvitationReply, typed: Typed, wrong: [Plan]) -> Html {
+  cards = Plan.all.map(plan => plan_card(shown, plan, typed, wrong))
+  """
     <p class="theirs" dir="auto">{shown.description}</p>
     <ul>
       <li>Enter the most you'd pay for each plan. Enter 0 for a plan that you wouldn't pay for.</li>
@@ -69,6 +95,62 @@ pub fn question(shown: InvitationReply) -> Response {
     {cards}
     <button type="submit">Send my answer</button>
     </form>
+    """
+}
+
+pub fn question(shown: InvitationReply) -> Response {
+  document(200, shown.title, form(shown, Typed {}, []))
+}
+
+// This is the reply to the form itself. If it had an address, anyone could make a page say it.
+pub fn saved(title: Str) -> Response {
+  document(200, title, """
+    <div class="card good" role="status">
+      <h2>Your answer is saved</h2>
+      <p>Thank you. To replace it, open your link again before the test closes.</p>
+    </div>
+    """)
+}
+
+pub table Refusal | status: u16 | why: Str {
+  wrong_amount    | 400         | "Correct each box that's marked, and send it again."
+  unreadable      | 400         | "It was too long, or couldn't be read. Please open your link and try again."
+  link_ended      | 404         | "This link doesn't work. Ask whoever sent it for a new one."
+  test_closed     | 409         | "This test has closed, and takes no more answers."
+  no_room         | 507         | "The server has no room for it. Please try again later."
+}
+
+fn not_saved_notice(why: Str) -> Html {
+  "<div class='card bad' role='alert'><h2>Your answer wasn't saved</h2><p>{why}</p></div>"
+}
+
+pub fn ask_again(shown: InvitationReply, typed: Typed, refusal: Refusal) -> Response {
+  wrong = Plan.all.filter(plan => amount.parse(typed.of_plan(plan)) is none)
+  document(
+    refusal.status,
+    shown.title,
+    "{not_saved_notice(refusal.why)}{form(shown, typed, wrong)}",
+  )
+}
+
+// The title of a page that shows nothing of any test.
+const service_name = "Sealed Price Test"
+
+pub fn refused(refusal: Refusal) -> Response {
+  document(refusal.status, service_name, not_saved_notice(refusal.why))
+}
+
+pub fn failed(status: u16) -> Response {
+  why = "The server couldn't take it. Try again later, or tell whoever sent you the link."
+  document(status, service_name, not_saved_notice(why))
+}
+
+pub fn unconfirmed(status: u16) -> Response {
+  document(status, service_name, """
+    <div class="card bad" role="alert">
+      <h2>We couldn't confirm your answer</h2>
+      <p>The server had a fault while saving it. Please open your link and answer again.</p>
+    </div>
     """)
 }
 

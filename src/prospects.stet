@@ -77,7 +77,7 @@ pub data Answer is Json { basic: Price, standard: Price, premium: Price }
 
 // This doesn't use `database.write`, which remembers idempotency keys: a founder could then try a
 // key to learn that someone had answered with it.
-fn answer(caller: SignedIn<Text>, given: Answer) {
+pub fn answer(caller: SignedIn<Text>, given: Answer) {
   // A full store would refuse a first answer and take a second. This refuses both, a little sooner,
   // and the change may use the store's reserve in case it fills up meanwhile.
   if not config.has_memory_for_growth() {
