@@ -54,6 +54,13 @@ fn answer(prospect: TestClient, basic: Str, standard: Str, premium: Str) -> Repl
   )
 }
 
+// Opens the link that goes with this prospect's token, and sends its form.
+fn answer_on_page(prospect: TestClient, basic: Str, standard: Str, premium: Str) -> Reply {
+  link = "/answer/{prospect.headers[0].1.trim_prefix("Bearer ")}"
+  _ = prospect.get(link)
+  prospect.post(link, form_body(basic, standard, premium), :form)
+}
+
 const right_code = "correct horse battery"
 
 data JoinBody is json.Json { name: Text, password: Text, join_code: Text? }
@@ -465,7 +472,7 @@ type Name = pat | quinn | rae
 type Dollars = Int where 0 <= it <= 60
 
 type Action =
-  | answer(Slot, Name, [Dollars; 3])
+  | answer(Slot, Name, [Dollars; 3], on_page: Bool)
   | invite(Slot, Name, new_token: Bool)
   | close(Slot)
   | start_over(Slot)
@@ -514,9 +521,15 @@ test "each report is on the last accepted answer of each of its test's prospects
 
     for action in actions {
       match action {
-        :answer(slot, name, said) => if model[slot].invited.get(name) is some(prospect) {
-          status = answer(prospect, "{said[0]}", "{said[1]}", "{said[2]}").status()
-          expect status == if model[slot].is_open { 204 } else { 409 }
+        :answer(slot, name, said, on_page) => if model[slot].invited.get(name) is some(prospect) {
+          if on_page {
+            reply = answer_on_page(prospect, "{said[0]}", "{said[1]}", "{said[2]}")
+            expect says_saved(reply) == model[slot].is_open
+          } else {
+            status = answer(prospect, "{said[0]}", "{said[1]}", "{said[2]}").status()
+            expect status == if model[slot].is_open { 204 } else { 409 }
+          }
+
           (basic, standard, premium) = (price(said[0]), price(said[1]), price(said[2]))
           if model[slot].is_open {
             model[slot].answers[name] = Limits { basic, standard, premium }
@@ -615,6 +628,7 @@ test "whatever fails, an accepted answer is kept and a retry isn't counted twice
 // to be sent the same bytes in both. The test needs someone who can tell the worlds apart, and
 // nobody can while it's open, so a witness creates a test in the same step.
 test "until it closes, nobody can tell that a prospect has answered" with scenarios {
+  standard = each("", "25")  // A form with a blank isn't saved, so the worlds still differ.
   two_worlds.run(
     with_server,
     worlds => {
@@ -625,6 +639,8 @@ test "until it closes, nobody can tell that a prospect has answered" with scenar
         expect answer(pat, "18", "25", "55").status() == 204
         witness.post("/tests", acme)
       })
+
+      _ = answer_on_page(pat, "18", standard, "55")
     },
     except: ["POST /tests/:id/close"],
   )
@@ -649,6 +665,7 @@ test "until it closes, nobody can tell who has answered, how often or what" with
       _ = worlds.secretly(owner: witness, outsiders: [ann, pat, quinn, anonymous()], () => {
         for prospect in [pat_with_key, quinn, rae, rae] {
           expect answer(prospect, "18", "25", "55").status() == 204
+          expect says_saved(answer_on_page(prospect, "18", "25", "55"))
         }
 
         witness.post("/tests", acme)
@@ -657,6 +674,7 @@ test "until it closes, nobody can tell who has answered, how often or what" with
       if uses_tokens {
         _ = answer(quinn, "18", "25", "55")  // This guess is right in one world.
         _ = answer(pat_with_key, "4", "5", "6")
+        _ = answer_on_page(pat_with_key, "4", "5", "6")
       }
 
       _ = post_invitation(ann, path, "rae")
@@ -678,7 +696,9 @@ test "once it closes, only its founder can tell what was answered" with scenario
       outsiders: [bo, pat, quinn, anonymous()],
       () => answer(pat, "18", "25", "55"),
     )
+    _ = answer_on_page(quinn, "18", "25", "55")
     _ = close_and_report(ann, path)
+    _ = answer_on_page(pat, "18", "25", "55")
   })
 }
 
@@ -994,6 +1014,86 @@ test "a full disk refuses every form alike, and keeps what was typed" with scena
   })
 }
 
+test "a link shows nothing of an answer, and is in no log or saved data" with scenarios {
+  with_server(() => {
+    since = checkpoint()
+    ann = sign_up("ann")
+    path = create_one_list_test(ann)
+    sent =
+      ["pat", "quinn"].map(name => link_for(ann.with_header("idempotency-key", name), path, name))
+    repeat = post_invitation(ann.with_header("idempotency-key", "pat"), path, "pat")
+    expect_refusal(repeat, 409, "already_done")
+    expect not repeat.contains("invite_")
+
+    unanswered = anonymous().get(sent[0]).body
+    retrying = anonymous().with_header("idempotency-key", "k")
+    expect says_saved(retrying.post(sent[0], form_body("12.34", "56.78", "90.12"), :form))
+    for link in sent {
+      for _ in 0..6 { expect anonymous().get(link).body == unanswered }
+    }
+
+    // Refusals and errors are where a path is likeliest to be logged.
+    var elsewhere = anonymous().with_cookies()
+    expect_not_saved(elsewhere.post_cross_site(sent[1], form_body("1", "2", "3")), "couldn't take")
+    _ = (
+      anonymous().delete(sent[1]),
+      anonymous().get("{sent[1]}/x"),
+      anonymous().get("/x{sent[1]}"),
+    )
+    set_disk_fault(:full)
+    expect_not_saved(send_form(sent[1], "1", "2", "3"), "no room")
+    set_disk_fault(:ok)
+
+    report = close_and_report(ann, path)
+    expect report.int_at("answers") == 1 and report.json_at("best.revenue") == "50.00"
+    expect ann.delete(path).status() == 204
+    expect_not_saved(send_form(sent[0], "1", "2", "3"), "This link doesn't work")
+
+    send_sigterm()
+    expect since.was_logged("/answer/:token") and count_writes_containing("quinn") > 0
+    expect not since.was_logged("56.78")
+    for link in sent {
+      expect since.places_reached(token_in(link)) == []
+      expect count_writes_containing(token_in(link)) == 0
+    }
+  })
+}
+
+test "a form that races the close or a new token is counted just if it says so" with scenarios {
+  with_server(() => {
+    ann = sign_up("ann")
+    path = create_test(ann)
+    sent = ["pat", "quinn"].map(name => link_for(ann, path, name))
+    replies = simulate(only: [], () => tasks.map_index(4, i => match i {
+      2 => post_invitation(ann, path, "pat", new_token: true)
+      3 => close_and_report(ann, path)
+      else => send_form(sent[i], "10", "0", "0")
+    }))
+
+    expect replies[3].int_at("answers") == replies.count(says_saved)
+    for reply in replies[..2] {
+      why = if reply.status() == 404 { "This link doesn't work" } else { "This test has closed" }
+      if not says_saved(reply) { expect_not_saved(reply, why) }
+    }
+  })
+}
+
+test "whatever fails, the page is never wrong about whether an answer was saved" with scenarios {
+  with_server(() => {
+    ann = sign_up("ann")
+    path = create_test(ann)
+    link = link_for(ann, path, "pat")
+    reply = simulate(() => send_form(link, "10", "0", "0"))
+
+    kill()
+    start([])
+    answers = close_and_report(ann, path).int_at("answers")
+    if reply.end is not :status(_) { return }  // A crash leaves no page to read.
+    if says_saved(reply) { expect answers == 1 }
+    if reply.contains("Your answer wasn't saved") { expect answers == 0 }
+  })
+}
+
 // The next two tests find each route by themselves. If one of them can't make a request work, send
 // that route one here.
 fn set_up_customer(name: Str) -> Customer {
@@ -1002,7 +1102,7 @@ fn set_up_customer(name: Str) -> Customer {
   _ = invite(owner, open, "{name}-prospect", new_token: false)
   prospect = invite(owner, open, "{name}-prospect", new_token: true)
   _ = answer(prospect, "18", "25", "55")
-  _ = send_form(link_for(owner, open, "{name}-browser"), "18", "25", "55")
+  _ = owner.post(link_for(owner, open, "{name}-browser"), form_body("18", "25", "55"), :form)
 
   closed = create_test(owner, name)
   _ = answer(invite(owner, closed, "{name}-earlier"), "10", "0", "0")

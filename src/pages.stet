@@ -39,8 +39,8 @@ fn document(status: u16, title: Str, content: Html) -> Response {
     .header("x-robots-tag", "noindex")
 }
 
-// What's in the form's boxes. One that isn't sent is blank.
-pub data Typed is http.Form { basic: Text = "", standard: Text = "", premium: Text = "" }
+// What's in the form's boxes.
+pub data Typed is http.Form { basic: Text, standard: Text, premium: Text }
 
 fn Typed.of_plan(self, plan: Plan) -> Str {
   match plan {
@@ -99,7 +99,7 @@ fn form(shown: InvitationReply, typed: Typed, wrong: [Plan]) -> Html {
 }
 
 pub fn question(shown: InvitationReply) -> Response {
-  document(200, shown.title, form(shown, Typed {}, []))
+  document(200, shown.title, form(shown, Typed { basic: "", standard: "", premium: "" }, []))
 }
 
 // This is the reply to the form itself. If it had an address, anyone could make a page say it.
