@@ -9,5 +9,7 @@ limits src/main.stet
   only src/join_code may use settings.Secret.expose
   // These put a token in a link, and take it out again.
   only src/links may use new_token.any_token_text, credentials.any_from_text
+  // That would put text in a page without escaping it.
+  nobody may use markup.any_html
   // That would exempt a change from the proofs of the rules on stored data.
   nobody may use saved_state.Tx.skip_proof

@@ -8,7 +8,7 @@ import server/verbs { Verbs }
 import ./amount
 import ./pages { Typed }
 import ./prospects { Answer }
-import ./state { database }
+import ./state { database, State }
 
 const prefix = "/answer/"
 
@@ -33,11 +33,24 @@ pub fn sign_in(path: Str) -> auth.SignIn<Text>? {
 }
 
 fn open(caller: SignedIn<Text>, request: Request, _token: Str) -> Response {
-  shown = database.read(request, state => prospects.show_invitation(state, caller.id))
+  database.read(request, state => page_for(state, caller.id))
+}
+
+pub fn page_for(state: State, prospect: Str) -> Response {
+  shown = prospects.show_invitation(state, prospect)
   if shown.status is :open { pages.question(shown) } else { pages.closed(shown.title) }
 }
 
 fn submit(caller: SignedIn<Text>, request: Request, _token: Str, typed: Typed) -> Response {
+  // Nothing is saved but the amounts that were typed, each for its own plan and this link's
+  // prospect.
+  claim before prospects.answer(prospect, given) {
+    identical(prospect, caller)
+      and amount.parse(typed.basic) == given.basic
+      and amount.parse(typed.standard) == given.standard
+      and amount.parse(typed.premium) == given.premium
+  }
+
   shown = database.read(request, state => prospects.show_invitation(state, caller.id))
   if shown.status is :closed { return pages.refused(:test_closed) }
 

@@ -15,6 +15,7 @@ import ./accounts
 import ./founders
 import ./join_code { JoinPolicy }
 import ./links
+import ./pages
 import ./privacy
 import ./prospects
 import ./state { database }
@@ -37,6 +38,9 @@ fn add_routes(edit router: http.Router<Text>) {
   // A store that's short of memory refuses to add a row but will replace one, which would show who
   // has answered. So a route has to settle whether there's room first, and alike for everyone.
   claim before state.State.save_answer(_, _, _) { config.has_memory_for_growth(_) returned true }
+
+  // No page says that an answer is saved until that same request has saved it.
+  claim before pages.saved(_) { prospects.answer(_, _) returned _ }
 
   accounts.add_routes(edit router)
   founders.add_routes(edit router)

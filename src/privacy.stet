@@ -4,6 +4,7 @@ import error
 import unicode
 import server/http { Response, SignedIn }
 import ./founders { NewTest, ReportReply, TestReply, TestsReply }
+import ./links
 import ./prospects { Answer, InvitationReply }
 import ./state { Invitation, ProspectKey, State, unseal_alike }
 
@@ -18,7 +19,8 @@ pub type Call =
   | close(id: Text)
   | report(id: Text)
   | show_invitation
-  | answer(given: Answer)
+  | open_link
+  | answer(given: Answer)  // The page's form makes a `show_invitation` call, and then this one.
 
 type Outcome =
   | signed_in(ProspectKey?)
@@ -43,6 +45,7 @@ fn reply_to(edit state: State, caller: SignedIn<Text>, call: Call) -> Outcome {
     :close(id) => :response(founders.close_test(edit state, caller.id, id))
     :report(id) => :report(founders.report_on(state, caller, id))
     :show_invitation => :invitation(prospects.show_invitation(state, caller.id))
+    :open_link => :response(links.page_for(state, caller.id))
     :answer(given) => {
       prospects.take_answer(edit state, caller.id, given)
       :accepted
