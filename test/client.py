@@ -4,6 +4,7 @@ import json
 import os
 import subprocess
 from decimal import Decimal
+from urllib.parse import urlencode
 
 
 def start(**settings):
@@ -25,6 +26,24 @@ def call(method, path, token=None, body=None):
     text = reply.read()
     connection.close()
     return reply.status, text and json.loads(text, parse_float=Decimal)
+
+
+def page(link, **boxes):
+    """Opens a link, or sends its form if any boxes are given. Returns the status and the HTML."""
+    connection = http.client.HTTPConnection("127.0.0.1", int(os.environ["PORT"]), timeout=60)
+    if boxes:
+        headers = {
+            "content-type": "application/x-www-form-urlencoded",
+            "origin": f"http://127.0.0.1:{os.environ['PORT']}",
+            "sec-fetch-site": "same-origin",
+        }
+        connection.request("POST", link, urlencode(boxes), headers)
+    else:
+        connection.request("GET", link)
+    reply = connection.getresponse()
+    html = reply.read().decode()
+    connection.close()
+    return reply.status, html
 
 
 def ok(*request):

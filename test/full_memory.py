@@ -5,7 +5,7 @@ kept their prospects' tokens still can't tell who has answered.
 import itertools
 from concurrent.futures import ThreadPoolExecutor
 
-from client import call, ok, start
+from client import call, ok, page, start
 
 GRID = {"basic": [10], "standard": [30], "premium": [50]}
 LONG_NAME = "\U0001d160" * 190  # Each of these notes takes 12 bytes in the index of names.
@@ -50,5 +50,12 @@ try:
     as_answered, as_silent = answer(answered), answer(silent)
     assert as_answered == as_silent, (as_answered, as_silent)
     assert as_silent[0] == 507, as_silent
+
+    as_answered, as_silent = (
+        page(f"/answer/{token}", basic="18", standard="25", premium="55")
+        for token in [answered, silent]
+    )
+    assert as_answered == as_silent, (as_answered, as_silent)
+    assert "Your answer wasn't saved" in as_silent[1] and "no room" in as_silent[1], as_silent
 finally:
     server.kill()
