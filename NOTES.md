@@ -64,4 +64,5 @@ None.
 - Only the link says whose page it is. A cookie or a bearer token that comes with it is ignored.
 - An ended link is reported before a closed test, that before a wrong amount, and that before a
   lack of room.
+- A form of over 64 KiB isn't read, so the page says that it wasn't saved but can't keep its text.
 - If a fault leaves it unknown whether an answer was saved, the page says so, and asks for it again.

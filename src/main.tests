@@ -838,6 +838,14 @@ test "whatever the founders write is shown as text" with scenarios {
   })
 }
 
+test "each kind of line break starts a new line on the page" with scenarios {
+  with_server(() => {
+    ann = sign_up("ann")
+    path = create_test_from(ann, acme_with(basic_with("description", "a\r\nb\rc\u{2028}d\n\ne")))
+    expect open_link(link_for(ann, path, "pat")).text.contains("a\nb\nc\nd\n\ne")
+  })
+}
+
 test "a closed test's link shows its title, and no boxes" with scenarios {
   with_server(() => {
     ann = sign_up("ann")

@@ -12,6 +12,16 @@ const style: Html = embed "style.html"
 const content_policy = "default-src 'none'; script-src 'none'; style-src 'unsafe-inline'; "
   + "form-action 'self'; frame-ancestors 'none'"
 
+// A browser only breaks a line at a line feed.
+fn with_line_feeds(text: Str) -> Text {
+  var shown = text.replace("\r\n", "\n")
+  for line_break in ["\r", "\u{b}", "\u{c}", "\u{85}", "\u{2028}", "\u{2029}"] {
+    shown = shown.replace(line_break, "\n")
+  }
+
+  shown
+}
+
 fn document(status: u16, title: Str, content: Html) -> Response {
   whole: Html = """
     <!doctype html>
@@ -24,7 +34,7 @@ fn document(status: u16, title: Str, content: Html) -> Response {
     </head>
     <body>
     <main>
-    <h1 class="theirs" dir="auto">{title}</h1>
+    <h1 class="theirs" dir="auto">{with_line_feeds(title)}</h1>
     {content}
     </main>
     </body>
@@ -59,24 +69,19 @@ const amount_rule = "Enter an amount from 0 to one million, in digits, with no c
 fn plan_card(shown: InvitationReply, plan: Plan, typed: Typed, wrong: [Plan]) -> Html {
   (id, texts) = (plan.name, shown.plans.of_plan(plan))
   invalid = if wrong.has(plan) { "true" } else { "false" }
-  problem: Html = if wrong.has(plan) {
-    "<p class='problem' id='problem-{id}'>{amount_rule}</p>"
-  } else {
-    ""
-  }
-
+  problem: Str = if wrong.has(plan) { amount_rule } else { "" }
   """
     <section class="card">
-      <h2 class="theirs" dir="auto"><label for="{id}">{texts.name}</label></h2>
-      <p class="theirs" dir="auto">{texts.description}</p>
+      <h2 class="theirs" dir="auto"><label for="{id}">{with_line_feeds(texts.name)}</label></h2>
+      <p class="theirs" dir="auto">{with_line_feeds(texts.description)}</p>
       <p class="question" id="question-{id}">The most you'd pay</p>
       <div class="amount">
         <input type="text" id="{id}" name="{id}" value="{typed.of_plan(plan)}"
           aria-describedby="question-{id} unit-{id} problem-{id}" aria-invalid="{invalid}"
           autofocus={wrong.first() == plan}>
-        <span class="theirs" dir="auto" id="unit-{id}">{shown.unit}</span>
+        <span class="theirs" dir="auto" id="unit-{id}">{with_line_feeds(shown.unit)}</span>
       </div>
-      {problem}
+      <p class="problem" id="problem-{id}">{problem}</p>
     </section>
     """
 }
@@ -85,7 +90,7 @@ fn plan_card(shown: InvitationReply, plan: Plan, typed: Typed, wrong: [Plan]) ->
 fn form(shown: InvitationReply, typed: Typed, wrong: [Plan]) -> Html {
   cards = Plan.all.map(plan => plan_card(shown, plan, typed, wrong))
   """
-    <p class="theirs" dir="auto">{shown.description}</p>
+    <p class="theirs" dir="auto">{with_line_feeds(shown.description)}</p>
     <ul>
       <li>Enter the most you'd pay for each plan. Enter 0 for a plan that you wouldn't pay for.</li>
       <li>Answering again replaces your answer.</li>

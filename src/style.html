@@ -12,7 +12,8 @@
   h2 { font-size: 1.2rem; line-height: 1.3; }
   ul { padding-left: 1.25rem; color: #48526a; }
   li + li { margin-top: .25rem; }
-  .theirs { white-space: pre-wrap; }
+  .theirs { white-space: pre-wrap; overflow-x: clip; }
+  p:empty { display: none; }
 
   .card { padding: 1.25rem; border: 1px solid #d7dbe5; border-radius: .75rem; background: #fff; }
   .card > * + * { margin-top: .5rem; }
