@@ -1,7 +1,9 @@
 # Notes
 
 ## Open questions
-None.
+- Should the page warn about a shared browser, or offer to forget the amounts? Whoever opens my link
+  in the browser that I answered in can't be told from me, and sees them. For now rules 1 and 11
+  take that person to be me.
 
 ## Rules that must always hold
 1. The founders learn nothing about my answer until the test closes, and nobody else ever does.
@@ -24,6 +26,10 @@ None.
     the plan that I typed it for.
 13. A link works just while its token does, and neither is in the server's log or saved data.
 14. A test's texts never change, so everyone answers the same question.
+15. The amounts that are filled in are exactly ones that I sent for this invitation and was told
+    were saved, each in its own plan's box.
+16. Sending the filled-in form untouched saves just the amounts that it shows, and I still count
+    once.
 
 ## Other rules
 - While a test is open, its founders don't see even how many have answered.
@@ -41,8 +47,11 @@ None.
 - A grid's prices may be in any order and may overlap between plans. Lists whose tiers are out of
   order are skipped, and a grid that has no other is refused. A price may be 0.
 - A prospect gives all three limits, which needn't rise with the tier. They're never shown the grid.
-- A prospect can replace their answer until the close, but can't read it back, since the founders
-  may have kept the token.
+- A prospect can replace their answer until the close, but can't read it back from the server, since
+  the founders may have kept the token. So the boxes are filled in only with what that browser last
+  sent and was told was saved, even if an answer from elsewhere has replaced it since.
+- A browser keeps those amounts for 31 days from that answer, even if the test closes or is deleted.
+  Opening the link doesn't extend that. Amounts that come back altered, or twice, are ignored.
 - A late retry of an answer replaces a newer one. That route ignores idempotency keys, since a
   founder could try a key to learn that someone had used it.
 - A test has one invitation for each name, ignoring case and outer spaces. A new token can be had
@@ -61,8 +70,9 @@ None.
 - A unit, a plan, or a plan's name or description may be left out, but null gets 400. Each text is
   kept as it was sent, with its outer spaces.
 - On the page, digits are 0 to 9, leading zeros are allowed, and an outer space is any of Unicode's.
-- Only the link says whose page it is. A cookie or a bearer token that comes with it is ignored.
+- Only the link says whose page it is. No cookie or bearer token that comes with it signs anyone in.
 - An ended link is reported before a closed test, that before a wrong amount, and that before a
   lack of room.
 - A form of over 64 KiB isn't read, so the page says that it wasn't saved but can't keep its text.
 - If a fault leaves it unknown whether an answer was saved, the page says so, and asks for it again.
+  The link is then still filled in with the amounts from before.
