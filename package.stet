@@ -9,6 +9,8 @@ limits src/main.stet
   only src/join_code may use settings.Secret.expose
   // These put a token in a link, and take it out again.
   only src/links may use new_token.any_token_text, credentials.any_from_text
+  // These set and read a cookie that's named after its invitation, and is only sent to links.
+  only src/receipt may use http.any_cookie, http.any_wire
   // That would put text in a page without escaping it.
   nobody may use markup.any_html
   // That would exempt a change from the proofs of the rules on stored data.

@@ -8,6 +8,7 @@ import server/verbs { Verbs }
 import ./amount
 import ./pages { Typed }
 import ./prospects { Answer }
+import ./receipt
 import ./state { database, State }
 
 const prefix = "/answer/"
@@ -33,12 +34,14 @@ pub fn sign_in(path: Str) -> auth.SignIn<Text>? {
 }
 
 fn open(caller: SignedIn<Text>, request: Request, _token: Str) -> Response {
-  database.read(request, state => page_for(state, caller.id))
+  cookies = receipt.cookies_in(request)
+  database.read(request, state => page_for(state, caller.id, cookies))
 }
 
-pub fn page_for(state: State, prospect: Str) -> Response {
+pub fn page_for(state: State, prospect: Str, cookies: [u8]) -> Response {
   shown = prospects.show_invitation(state, prospect)
-  if shown.status is :open { pages.question(shown) } else { pages.closed(shown.title) }
+  if shown.status is :closed { return pages.closed(shown.title) }
+  pages.question(shown, receipt.find(prospect, cookies))
 }
 
 fn submit(caller: SignedIn<Text>, request: Request, _token: Str, typed: Typed) -> Response {
@@ -60,7 +63,7 @@ fn submit(caller: SignedIn<Text>, request: Request, _token: Str, typed: Typed) -
     return pages.ask_again(shown, typed, :no_room)
   }
 
-  pages.saved(shown.title)
+  receipt.attach(pages.saved(shown.title), caller.id, given)
 }
 
 fn answer_in(typed: Typed) -> Answer? {

@@ -4,8 +4,8 @@ import tasks
 import server/access_test { Customer }
 import server/request_search
 import server/scenarios {
-  Reply, TestClient, anonymous, as_user, checkpoint, count_writes_containing, day, kill,
-  run_command, send_sigterm, set_disk_fault, start, stored_rows, wait,
+  BrowserClient, Reply, TestClient, anonymous, as_user, checkpoint, count_writes_containing, day,
+  kill, run_command, send_sigterm, set_disk_fault, start, stored_rows, wait,
 }
 import server/two_worlds
 import ./grid { Grid }
@@ -1099,6 +1099,131 @@ test "whatever fails, the page is never wrong about whether an answer was saved"
     if reply.end is not :status(_) { return }  // A crash leaves no page to read.
     if says_saved(reply) { expect answers == 1 }
     if reply.contains("Your answer wasn't saved") { expect answers == 0 }
+  })
+}
+
+fn new_browser() -> BrowserClient { anonymous().with_cookies() }
+
+const sent_earlier = "These are the amounts that you sent earlier"
+
+// Returns what an opened link's boxes hold. The page has to say just when they're filled in.
+fn amounts_in(reply: Reply) -> List<Text> {
+  page = read_page(reply)
+  amounts = page.boxes.map(box => box.value)
+  above_boxes = page.text.cut_text("The most you'd pay\n").0
+  is_filled = amounts != ["", "", ""]
+  expect above_boxes.contains(sent_earlier) == is_filled
+  expect reply.contains(sent_earlier) == is_filled
+  amounts
+}
+
+fn form_of(amounts: [Text]) -> Text { form_body(amounts[0], amounts[1], amounts[2]) }
+
+fn expect_one_answer(report: Reply, revenue: Str) {
+  expect report.int_at("answers") == 1 and report.json_at("best.revenue") == revenue
+}
+
+test "a link is filled in once its prospect has answered in that browser" with scenarios {
+  with_server(() => {
+    ann = sign_up("ann")
+    link = link_for(ann, create_one_list_test(ann), "pat")
+    var pat = new_browser()
+    expect amounts_in(pat.get(link)) == ["", "", ""]
+    expect says_saved(pat.post(link, form_body("19.99", " 030.5 ", "0")))
+
+    rows = stored_rows()
+    expect amounts_in(pat.get(link)) == ["19.99", "30.50", "0.00"]
+    expect stored_rows() == rows
+  })
+}
+
+test "a prospect can change one box and leave the others" with scenarios {
+  with_server(() => {
+    ann = sign_up("ann")
+    path = create_one_list_test(ann)
+    link = link_for(ann, path, "pat")
+    var pat = new_browser()
+    expect says_saved(pat.post(link, form_body("10", "0", "0")))
+    shown = amounts_in(pat.get(link))
+    expect says_saved(pat.post(link, form_body(shown[0], shown[1], "60")))
+    expect amounts_in(pat.get(link)) == ["10.00", "0.00", "60.00"]
+    expect_one_answer(close_and_report(ann, path), "50.00")
+  })
+}
+
+test "a refused form isn't filled in later" with scenarios {
+  with_server(() => {
+    ann = sign_up("ann")
+    path = create_one_list_test(ann)
+    link = link_for(ann, path, "pat")
+    var pat = new_browser()
+    expect says_saved(pat.post(link, form_body("12", "0", "0")))
+    refused = read_page(pat.post(link, form_body("15", "1,500", "70")))
+    expect refused.boxes.map(box => box.value) == ["15", "1,500", "70"]
+    expect not refused.text.contains(sent_earlier)
+    expect amounts_in(pat.get(link)) == ["12.00", "0.00", "0.00"]
+
+    expect_not_saved(pat.post_cross_site(link, form_body("15", "15", "70")), "couldn't take")
+    set_disk_fault(:full)
+    expect_not_saved(pat.post(link, form_body("15", "15", "70")), "no room")
+    set_disk_fault(:ok)
+    expect amounts_in(pat.get(link)) == ["12.00", "0.00", "0.00"]
+    expect_one_answer(close_and_report(ann, path), "10.00")
+  })
+}
+
+test "each link is filled in with its own amounts" with scenarios {
+  with_server(() => {
+    ann = sign_up("ann")
+    sent = List.filled_by(3, _ => link_for(ann, create_one_list_test(ann), "pat"))
+    var pat = new_browser()
+    expect says_saved(pat.post(sent[0], form_body("1", "2", "3")))
+    expect says_saved(pat.post(sent[1], form_body("1000000", "0.05", "6")))
+    expect amounts_in(pat.get(sent[0])) == ["1.00", "2.00", "3.00"]
+    expect amounts_in(pat.get(sent[1])) == ["1000000.00", "0.05", "6.00"]
+    expect amounts_in(pat.get(sent[2])) == ["", "", ""]
+  })
+}
+
+test "the amounts outlast a restart, and 30 days from the last answer" with scenarios {
+  with_server(() => {
+    ann = sign_up("ann")
+    path = create_one_list_test(ann)
+    link = link_for(ann, path, "pat")
+    var pat = new_browser()
+    expect says_saved(pat.post(link, form_body("12.34", "56.78", "90.12")))
+    kill()
+    start([])
+    wait(day * 29)
+    shown = amounts_in(pat.get_cross_site(link))
+    expect shown == ["12.34", "56.78", "90.12"]
+    expect says_saved(pat.post(link, form_of(shown)))
+
+    wait(day * 30)
+    expect amounts_in(pat.get_cross_site(link)) == shown
+    expect_one_answer(close_and_report(log_in("ann"), path), "50.00")
+  })
+}
+
+test "a closed or deleted test's link shows none of the amounts" with scenarios {
+  with_server(() => {
+    ann = sign_up("ann")
+    path = create_one_list_test(ann)
+    link = link_for(ann, path, "pat")
+    var pat = new_browser()
+    expect says_saved(pat.post(link, form_body("12.34", "56.78", "90.12")))
+
+    _ = close_and_report(ann, path)
+    closed = pat.get(link)
+    expect closed.contains("Acme") and closed.contains("This test has closed")
+    expect closed.body == anonymous().get(link).body and read_page(closed).boxes == []
+
+    expect ann.delete(path).status() == 204
+    dead = pat.get(link)
+    expect dead.contains("This link doesn't work") and dead.body == anonymous().get(link).body
+    for hidden in ["12.34", "56.78", "90.12"] {
+      expect not closed.contains(hidden) and not dead.contains(hidden)
+    }
   })
 }
 

@@ -4,7 +4,7 @@ import server/http { Response }
 import server/page
 import ./amount
 import ./plans { Plan }
-import ./prospects { InvitationReply }
+import ./prospects { Answer, InvitationReply }
 
 const style: Html = embed "style.html"
 
@@ -87,7 +87,7 @@ fn plan_card(shown: InvitationReply, plan: Plan, typed: Typed, wrong: [Plan]) ->
 }
 
 // The form posts to its own address, so each tab answers for its own link.
-fn form(shown: InvitationReply, typed: Typed, wrong: [Plan]) -> Html {
+fn form(shown: InvitationReply, typed: Typed, wrong: [Plan], note: Str = "") -> Html {
   cards = Plan.all.map(plan => plan_card(shown, plan, typed, wrong))
   """
     <p class="theirs" dir="auto">{with_line_feeds(shown.description)}</p>
@@ -96,6 +96,7 @@ fn form(shown: InvitationReply, typed: Typed, wrong: [Plan]) -> Html {
       <li>Answering again replaces your answer.</li>
       <li>The founders get only a report on everyone's answers, after the test closes.</li>
     </ul>
+    <p class="card note">{note}</p>
     <form method="post" autocomplete="off">
     {cards}
     <button type="submit">Send my answer</button>
@@ -103,8 +104,18 @@ fn form(shown: InvitationReply, typed: Typed, wrong: [Plan]) -> Html {
     """
 }
 
-pub fn question(shown: InvitationReply) -> Response {
-  document(200, shown.title, form(shown, Typed { basic: "", standard: "", premium: "" }, []))
+const empty_boxes = Typed { basic: "", standard: "", premium: "" }
+const filled_in_note = "These are the amounts that you sent earlier."
+
+fn boxes_for(sent: Answer) -> Typed {
+  Typed { basic: sent.basic.text(), standard: sent.standard.text(), premium: sent.premium.text() }
+}
+
+pub fn question(shown: InvitationReply, earlier: Answer?) -> Response {
+  document(200, shown.title, match earlier {
+    some(sent) => form(shown, boxes_for(sent), [], filled_in_note)
+    none => form(shown, empty_boxes, [])
+  })
 }
 
 // This is the reply to the form itself. If it had an address, anyone could make a page say it.

@@ -19,7 +19,7 @@ pub type Call =
   | close(id: Text)
   | report(id: Text)
   | show_invitation
-  | open_link
+  | open_link(cookies: List<u8>)
   | answer(given: Answer)  // The page's form makes a `show_invitation` call, and then this one.
 
 type Outcome =
@@ -45,7 +45,7 @@ fn reply_to(edit state: State, caller: SignedIn<Text>, call: Call) -> Outcome {
     :close(id) => :response(founders.close_test(edit state, caller.id, id))
     :report(id) => :report(founders.report_on(state, caller, id))
     :show_invitation => :invitation(prospects.show_invitation(state, caller.id))
-    :open_link => :response(links.page_for(state, caller.id))
+    :open_link(cookies) => :response(links.page_for(state, caller.id, cookies))
     :answer(given) => {
       prospects.take_answer(edit state, caller.id, given)
       :accepted

@@ -4,8 +4,11 @@
 // could read that, or replace it with amounts that the prospect never sent.
 import codec
 import sha256
+import server/http { Request, Response }
 import ./amount
 import ./prospects { Answer }
+
+const lifetime = 24h * 31
 
 // The key is the id that an invitation's prospect signs in as. It can't be guessed and is in no
 // reply, and it outlasts a restart or a new token.
@@ -43,4 +46,22 @@ pub fn find(prospect: Str, cookies: [u8]) -> Answer? {
   [value] =
     cookies.split(';').filter_map(cookie => cookie.trim().strip_prefix(prefix)) else return none
   decode(prospect, try value.utf8())
+}
+
+// Lax lets the cookie come back with a click in a mail on another site.
+pub fn attach(take page: Response, prospect: Str, sent: Answer) -> Response {
+  attributes = "Max-Age={lifetime.seconds()}; Path=/answer/; HttpOnly; SameSite=Lax"
+  http.any_cookie(page, cookie_name(prospect), encode(prospect, sent), attributes)
+}
+
+// `Request.cookie` only reads a cookie whose name is written in the source.
+pub fn cookies_in(request: Request) -> List<u8> {
+  var cookies = List<u8>()
+
+  // A proxy may split them over several lines.
+  for header in http.any_wire(request).headers.list() {
+    if header.name.equals_no_case_ascii("cookie") { cookies += concat([header.value, ";"]) }
+  }
+
+  cookies
 }

@@ -19,6 +19,7 @@
   .card > * + * { margin-top: .5rem; }
   .good { border-color: #1c7a47; background: #ecf8f1; }
   .bad { border-color: #b3261e; background: #fdf1ef; }
+  .note { border-color: #2749c9; background: #eef1fd; }
   .card > .question { margin-top: 1rem; color: #48526a; font-size: .9rem; }
   .amount { display: flex; flex-wrap: wrap; align-items: center; gap: .25rem .75rem; }
   .problem { color: #b3261e; font-weight: 600; }
