@@ -10,7 +10,7 @@ import server/scenarios {
 import server/two_worlds
 import ./grid { Grid }
 import ./page_reader { Page, read_page }
-import ./plans { Limits, Money, Price }
+import ./plans { Limits, Money, Plan, Price }
 import ./report as reports
 
 fn with_server(scenario: fn()) { scenarios.run(main, scenario) }
@@ -1224,6 +1224,154 @@ test "a closed or deleted test's link shows none of the amounts" with scenarios 
     for hidden in ["12.34", "56.78", "90.12"] {
       expect not closed.contains(hidden) and not dead.contains(hidden)
     }
+  })
+}
+
+test "a new token's link is filled in too, in that browser alone" with scenarios {
+  with_server(() => {
+    ann = sign_up("ann")
+    path = create_test(ann)
+    lost = link_for(ann, path, "pat")
+    var pat = new_browser()
+    expect says_saved(pat.post(lost, form_body("1", "2", "3")))
+
+    renewed = link_for(ann, path, "pat", new_token: true)
+    expect amounts_in(pat.get(renewed)) == ["1.00", "2.00", "3.00"]
+    expect amounts_in(ann.get(renewed)) == ["", "", ""]
+    expect pat.get(lost).body == anonymous().get("/answer/x").body
+  })
+}
+
+// Ann answers on Pat's link to get a receipt of her own. In one world, Pat then answers too.
+test "a founder's own receipt tells them nothing of a later answer" with scenarios {
+  two_worlds.run(
+    with_server,
+    worlds => {
+      (ann, witness) = (sign_up("ann"), sign_up("witness"))
+      link = link_for(ann, create_test(ann), "pat")
+      cookie = send_form(link, "1", "2", "3").header("set-cookie")
+      with_receipt = ann.with_header("cookie", cookie.cut(';').0)
+      _ = worlds.secretly(owner: witness, outsiders: [with_receipt], () => {
+        expect says_saved(send_form(link, "18", "25", "55"))
+        witness.post("/tests", acme)
+      })
+
+      expect amounts_in(with_receipt.get(link)) == ["1.00", "2.00", "3.00"]
+      _ = with_receipt.post(link, form_body("18", "25", "55"), :form)
+    },
+    except: ["POST /tests/:id/close"],
+  )
+}
+
+test "a receipt goes only to links, is hidden from scripts, and isn't logged or saved"
+    with scenarios {
+  scenarios.run(main, settings: ["STET_BEHIND_PROXY=https"], () => {
+    since = checkpoint()
+    ann = sign_up("ann")
+    link = link_for(ann, create_test(ann), "pat")
+    header = send_form(link, "12.34", "56.78", "90.12").header("set-cookie")
+    for attribute in ["path=/answer/;", "httponly", "samesite=lax", "secure", "max-age=2678400;"] {
+      expect header.lower_ascii().contains(attribute)
+    }
+
+    expect not header.contains(token_in(link)) and not header.contains("prospect")
+    expect anonymous().with_header("cookie", header.cut(';').0).get(link).contains("56.78")
+    send_sigterm()
+    expect not since.was_logged("12.34:56.78") and count_writes_containing("12.34:56.78") == 0
+  })
+}
+
+type OneOfTwo = Int where 0 <= it <= 1
+type Sending = typed(Limits) | untouched | mistyped(Limits) | by_api(Limits)
+data Visit { browser: OneOfTwo, invitation: OneOfTwo, sending: Sending }
+type Visits = List<Visit> where it.size <= 12
+
+fn texts_of(limits: Limits) -> List<Text> {
+  Plan.all.map(plan => {
+    cents = limits.of_plan(plan).units
+    "{cents / 100}.{(cents % 100).zero_pad(2)}"
+  })
+}
+
+// Both browsers have both links, as when the founders keep them.
+test "each browser is shown what it last sent for that invitation" (visits: Visits) with scenarios {
+  with_server(() => {
+    ann = sign_up("ann")
+    path = create_test(ann)
+    sent = ["pat", "quinn"].map(name => link_for(ann, path, name))
+    var browsers = List.filled(2, new_browser()), last_sent = Map<(Int, Int), List<Text>>()
+    empty: List<Text> = ["", "", ""]
+    for visit in visits {
+      link = sent[visit.invitation]
+      key = (Int(visit.browser), Int(visit.invitation))
+      edit browser = browsers[visit.browser]
+      shown = amounts_in(browser.get(link))
+      expect shown == (last_sent.get(key) else empty)
+      match visit.sending {
+        :typed(limits) => {
+          typed = texts_of(limits).map(text => " 0{text.without_trailing_zeros()}")
+          expect says_saved(browser.post(link, form_of(typed)))
+          last_sent[key] = texts_of(limits)
+        }
+        :untouched => expect says_saved(browser.post(link, form_of(shown))) == last_sent.has(key)
+        :mistyped(limits) =>
+          expect_not_saved(browser.post(link, "{form_of(texts_of(limits))}x"), "Correct each box")
+        :by_api(limits) => {
+          given = texts_of(limits)
+          expect answer(holder_of(link), given[0], given[1], given[2]).status() == 204
+        }
+      }
+
+      expect amounts_in(browser.get(link)) == (last_sent.get(key) else empty)
+    }
+  })
+}
+
+test "an untouched form saves what it shows, even if the answer was replaced" with scenarios {
+  with_server(() => {
+    ann = sign_up("ann")
+    path = create_one_list_test(ann)
+    link = link_for(ann, path, "pat")
+    var pat = new_browser()
+    expect says_saved(pat.post(link, form_body("0", "30", "0")))
+    expect says_saved(send_form(link, "0", "0", "60"))
+    shown = amounts_in(pat.get(link))
+    expect shown == ["0.00", "30.00", "0.00"] and says_saved(pat.post(link, form_of(shown)))
+    expect_one_answer(close_and_report(ann, path), "30.00")
+  })
+}
+
+test "forms that are sent from two tabs at once are both filled in later" with scenarios {
+  with_server(() => {
+    ann = sign_up("ann")
+    sent = List.filled_by(2, _ => link_for(ann, create_test(ann), "pat"))
+    replies = simulate(only: [], () => tasks.map_index(2, i => send_form(sent[i], "{i}", "2", "3")))
+
+    // A browser keeps one cookie of each name.
+    var jar = Map<Text, Text>()
+    for header in replies.map(reply => reply.header("set-cookie")) {
+      jar[header.cut('=').0] = header.cut(';').0
+    }
+
+    pat = anonymous().with_header("cookie", jar.values().join("; "))
+    for i, link in sent {
+      expect amounts_in(pat.get(link)) == ["{i}.00", "2.00", "3.00"]
+    }
+  })
+}
+
+test "whatever fails, the boxes hold the last amounts that were said to be saved" with scenarios {
+  with_server(() => {
+    ann = sign_up("ann")
+    link = link_for(ann, create_test(ann), "pat")
+    var pat = new_browser()
+    expect says_saved(pat.post(link, form_body("1", "2", "3")))
+    reply = simulate(() => pat.post(link, form_body("4", "5", "6")))
+
+    kill()
+    start([])
+    expected = if says_saved(reply) { "4.00 5.00 6.00" } else { "1.00 2.00 3.00" }
+    expect amounts_in(pat.get(link)).join(" ") == expected
   })
 }
 
