@@ -39,3 +39,20 @@ pub fn parse(typed: Str) -> Price? {
 
   Price.of(Money.units(whole * 100 + cents))
 }
+
+// A box that's filled in and left alone is read as the same amount.
+pub proof fn text_reads_back(price: Price) {
+  claim parse(price.text()) == price
+  claim not price.text().has(':')
+
+  (whole, cents) = (price.units / 100, price.units % 100)
+  number_reads_back(whole, 0)
+  number_reads_back(cents, 2)
+  cut_join(decimal(whole), '.', zero_padded(cents, 2))
+  if price.text() returns text {
+    prove text.bytes == decimal(whole) + ['.'] + zero_padded(cents, 2)
+    prove zero_padded(cents, 2).size == 2
+    prove every c in text.bytes { '.' <= c <= '9' }
+    prove unicode.trim(text) == text
+  }
+}

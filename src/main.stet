@@ -18,6 +18,7 @@ import ./links
 import ./pages
 import ./privacy
 import ./prospects
+import ./receipt
 import ./state { database }
 
 // A stored answer can be read only for the founder of its test, once that has closed.
@@ -41,6 +42,13 @@ fn add_routes(edit router: http.Router<Text>) {
 
   // No page says that an answer is saved until that same request has saved it.
   claim before pages.saved(_) { prospects.answer(_, _) returned _ }
+
+  // A receipt holds just what that request saved for that prospect, and is put on the page that
+  // says so.
+  claim before receipt.attach(page, prospect, sent) {
+    any prospects.answer(caller, given) returned _ { caller.id == prospect and given == sent }
+      and any pages.saved(_) returned saved { identical(page, saved) }
+  }
 
   accounts.add_routes(edit router)
   founders.add_routes(edit router)

@@ -108,6 +108,14 @@ const empty_boxes = Typed { basic: "", standard: "", premium: "" }
 const filled_in_note = "These are the amounts that you sent earlier."
 
 fn boxes_for(sent: Answer) -> Typed {
+  // Sent back untouched, each box is read as the amount that was sent for its own plan.
+  claim amount.parse(result.basic) == sent.basic
+    and amount.parse(result.standard) == sent.standard
+    and amount.parse(result.premium) == sent.premium
+
+  proof amount.text_reads_back(sent.basic)
+  proof amount.text_reads_back(sent.standard)
+  proof amount.text_reads_back(sent.premium)
   Typed { basic: sent.basic.text(), standard: sent.standard.text(), premium: sent.premium.text() }
 }
 

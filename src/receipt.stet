@@ -38,6 +38,14 @@ fn decode(prospect: Str, value: Str) -> Answer? {
   }
 }
 
+pub proof fn receipt_reads_back(prospect: Str, sent: Answer) {
+  claim decode(prospect, encode(prospect, sent)) == sent
+
+  amount.text_reads_back(sent.basic)
+  amount.text_reads_back(sent.standard)
+  amount.text_reads_back(sent.premium)
+}
+
 // Finds the prospect's receipt in a Cookie header, whose other cookies needn't be UTF-8.
 pub fn find(prospect: Str, cookies: [u8]) -> Answer? {
   prefix = "{cookie_name(prospect)}="
