@@ -69,3 +69,71 @@ README.md or NOTES.md names each of these gaps. I tried them, and each could hur
   none (about 8,800 against 9,200). But like runs differed by up to 1,200, so I don't count it.
 
 I didn't wait out a receipt's 31 days, or work out the resampling figures independently.
+
+## 2027-01-07, a second look, of eed7095
+
+The code is the same as above, so that bug and those questions stand. I looked where that review
+didn't, with the built server and, to pass time, a simulated one. I found two small bugs. Neither
+loses an answer, shows one, or makes a report wrong.
+
+### Bug: a deleted prospect's name stays in the files for more than a day
+
+**Input.** In a scenario, create a test, and invite `quagga@example.com` with the header
+`Idempotency-Key: k1`. Answer for them, and send `DELETE /tests/:id`, which gets 204. Then call
+`count_files_containing("quagga@example.com")` after each `wait(1h)`.
+
+**The right answer** is 0 from 24 hours on. README.md says that the route deletes the invitations,
+and that what's deleted can stay in the files for a day. An operator may promise prospects that.
+
+**What it did.** The name was still there 30 hours after the deletion, and was gone at 31. With no
+key it was gone within an hour, and with a key that was three days old, within eight.
+
+### Bug: with a join code set, some unreadable sign-ups get 415 and not 403
+
+**Input.** Start with `JOIN_CODE="correct horse battery"`. Send `POST /join` as `application/json`,
+with the body `[]`, `null` or `"x"`. Or send `<a/>` as `application/xml`.
+
+**The right answer** is 403 `bad_join_code`. NOTES.md says that a body that the code can't be read
+from gets the same 403, as `{` and an empty body do.
+
+**What it did.** It replied 415 `bad_type`, "a form has to be sent as
+application/x-www-form-urlencoded or multipart/form-data". A body of over 64 KiB got 413. Each was
+still a refusal, so nobody gets in this way.
+
+### For the owner to decide
+
+README.md or NOTES.md names each of these gaps. I tried them, and each could hurt a user.
+
+1. **Resending an old form undoes a newer answer.** Pat sends 10, 0, 0 and then 10, 0, 60. I sent
+   the first form again, as reloading its tab would. The page said "Your answer is saved", with no
+   amounts, and the revenue was 10.00 in place of 50.00. Should that page show what it saved?
+2. **A report on one answer gives it away.** Pat alone sent 33, 57, 84, on a grid in steps of 10.
+   The report's best premium price was 80, and `best` and `undecided` narrowed the other two limits.
+   The page promises "a report on everyone's answers". Should a report need a few answers?
+3. **Too many receipts stop a client from answering.** With 446 receipts of the longest amounts, or
+   561 of ordinary ones, the next form got 431. The page says to try again later, and clears no
+   cookie, so that lasts until some expire. A real browser may drop cookies before it has so many.
+4. **A shared account can't be taken back.** Logging out ended only that session, and no route
+   changes the password. So a founder who leaves can still read the reports, or delete everything.
+
+### What held
+
+- The resampling figures of 82 random tests of 1 to 256 answers, against 10,000 resamples each in
+  Python. All 164 counts of wins were within 2.6 standard errors, and the revenue ranges agreed.
+  Shuffling the answers changed no report. The largest revenue, near 5 billion, was exact.
+- A receipt filled in the boxes after 30 days and 23 hours, and not two hours later (simulated).
+- SIGTERM, and a file that couldn't grow, in a stream of forms from 32 callers. The report counted
+  exactly as many as were told "saved". Answers were taken again once there was room.
+- Removing or replacing the data folder or the journal while in use gets 503, and never "saved".
+  A journal that's missing, empty or has a flipped bit stops the start. Damage to the other files
+  lost no answer. 286,000 replaced answers and six kills left 2 MB of data.
+- Up to 16 of the largest reports at once, at 64M to 1G. Some were refused, but none was wrong, and
+  another startup's forms were all saved within 40 ms.
+- With no memory limit, deleting tests of 5,000 with the costliest names that I could find took at
+  most 1.7 seconds, even on a busy server.
+- 32 callers racing each quota got exactly 100 tests, 5,000 invitations and 20,000 invitations.
+- Join codes with outer spaces, a line feed, accents, symbols or 5,000 characters, and amounts with
+  huge exponents. 112 pairs of a method and a right or mangled link put no token in the log.
+- A first answer and a replacement take the same time, with medians of 908 and 911 µs.
+
+There's still no browser here, so the layout and real cookie handling are untried. So are backups.
