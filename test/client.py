@@ -1,8 +1,11 @@
 """Starts and calls the built server, for the scripts beside this file."""
 import http.client
+import itertools
 import json
 import os
+import socket
 import subprocess
+import time
 from decimal import Decimal
 from urllib.parse import urlencode
 
@@ -16,16 +19,50 @@ def start(**settings):
     return server
 
 
-def call(method, path, token=None, body=None):
+def headers_for(token, key):
     headers = {"content-type": "application/json"}
     if token:
         headers["authorization"] = f"Bearer {token}"
+    if key:
+        headers["idempotency-key"] = key
+    return headers
+
+
+def call(method, path, token=None, body=None, key=None):
     connection = http.client.HTTPConnection("127.0.0.1", int(os.environ["PORT"]), timeout=60)
-    connection.request(method, path, body and json.dumps(body), headers)
+    connection.request(method, path, body and json.dumps(body), headers_for(token, key))
     reply = connection.getresponse()
     text = reply.read()
     connection.close()
     return reply.status, text and json.loads(text, parse_float=Decimal)
+
+
+def send(stream, method, path, token=None, body=None, key=None):
+    text = json.dumps(body) if body else ""
+    headers = headers_for(token, key) | {"host": "127.0.0.1", "content-length": len(text)}
+    head = "".join(f"{name}: {value}\r\n" for name, value in headers.items())
+    stream.write(f"{method} {path} HTTP/1.1\r\n{head}\r\n{text}".encode())
+    stream.flush()
+
+
+def receive(stream):
+    status, size = int(stream.readline().split()[1]), 0
+    while header := stream.readline().strip():
+        if header.startswith(b"content-length:"):
+            size = int(header.split()[1])
+    text = stream.read(size)
+    return status, text and json.loads(text)
+
+
+def call_all(requests):
+    """Takes `call`'s arguments for each request, and yields the replies. It's many times faster."""
+    address = ("127.0.0.1", int(os.environ["PORT"]))
+    streams = [socket.create_connection(address, timeout=60).makefile("rwb") for _ in range(32)]
+    requests = iter(requests)
+    while batch := list(itertools.islice(requests, len(streams))):
+        for stream, request in zip(streams, batch):
+            send(stream, *request)
+        yield from [receive(stream) for stream in streams[: len(batch)]]
 
 
 def page(link, **boxes):
@@ -46,7 +83,18 @@ def page(link, **boxes):
     return reply.status, html
 
 
-def ok(*request):
-    status, body = call(*request)
+def ok(*request, key=None):
+    status, body = call(*request, key=key)
     assert 200 <= status < 300, (request[:2], status, body)
     return body
+
+
+def sign_up(name):
+    return ok("POST", "/join", None, {"name": name, "password": "a long password"})["token"]
+
+
+def within_a_minute(is_done):
+    deadline = time.monotonic() + 60
+    while not is_done():
+        assert time.monotonic() < deadline, "a minute has passed"
+        time.sleep(0.1)

@@ -1,0 +1,89 @@
+#!/usr/bin/env python3
+"""Fills the built server with tests of 5,000, and makes room by deleting two, then an account."""
+from client import call, call_all, ok, page, sign_up, start, within_a_minute
+
+GRID = {"basic": [10], "standard": [30], "premium": [50]}
+
+
+def create(founder):
+    return "/tests/" + ok("POST", "/tests", founder, {"title": "Acme", "grid": GRID})["id"]
+
+
+def answer(token, *amounts):
+    return call("PUT", "/invitation/answer", token, dict(zip(GRID, amounts)))[0]
+
+
+def report(founder, path):
+    ok("POST", f"{path}/close", founder)
+    body = ok("GET", f"{path}/report", founder)
+    return body["answers"], body["best"]["revenue"]
+
+
+def fill_test(founder, path):
+    """Has 5,000 prospects answer, and returns whether there was room for them all."""
+    for first in range(0, 5_000, 500):
+        invitees = ({"prospect": f"prospect{n}@example.com"} for n in range(first, first + 500))
+        invited = list(call_all(("POST", f"{path}/invitations", founder, one) for one in invitees))
+        tokens = [body["token"] for status, body in invited if status == 201]
+        links.setdefault(path, []).extend(f"/answer/{token}" for token in tokens)
+
+        limits = {"basic": 10, "standard": 20, "premium": 30}
+        answered = list(call_all(("PUT", "/invitation/answer", token, limits) for token in tokens))
+        statuses = {status for status, _ in invited + answered}
+        assert statuses <= {201, 204, 507}, statuses
+        if 507 in statuses:
+            return False
+    return True
+
+
+def fill_server():
+    while fill_test(*next(empty_tests)):
+        pass
+
+
+def assert_links_are_dead(path):
+    for link in links[path][::499] + links[path][-1:]:
+        status, html = page(link)
+        assert status == 404 and "This link doesn" in html, status
+
+
+def restart(**settings):
+    server.kill()
+    server.wait()
+    return start(**settings)
+
+
+server = start(STET_MEMORY="64M")
+try:
+    bolt = sign_up("bolt")
+    bolts_test = create(bolt)
+    pat = ok("POST", f"{bolts_test}/invitations", bolt, {"prospect": "Pat"})["token"]
+
+    ann, bo, *others = (sign_up(name) for name in ["ann", "bo", "cy", "di", "ed"])
+    tests = {founder: [create(founder) for _ in range(4)] for founder in [ann, bo, *others]}
+    empty_tests = ((founder, path) for founder, paths in tests.items() for path in paths)
+    links = {}
+
+    fill_server()
+    for path in tests[ann][:2]:
+        assert len(links[path]) == 5_000
+        reply = call("DELETE", path, ann)
+        assert reply[0] == 204, reply
+        assert call("GET", path, ann)[0] == 404
+        assert_links_are_dead(path)
+    assert [f"/tests/{test['id']}" for test in ok("GET", "/tests", ann)["tests"]] == tests[ann][2:]
+    within_a_minute(lambda: answer(pat, 10, 0, 60) == 204)
+
+    fill_server()
+    assert all(len(links[path]) == 5_000 for path in tests[bo])
+    assert call("DELETE", "/me", bo)[0] == 204
+    server = restart(STET_MEMORY="64M")
+    for path in tests[bo]:
+        assert_links_are_dead(path)
+    within_a_minute(lambda: answer(pat, 10, 0, 60) == 204)
+    assert report(bolt, bolts_test) == (1, 50)
+
+    server = restart()
+    assert report(ann, tests[ann][2]) == (5_000, 50_000)
+finally:
+    server.kill()
