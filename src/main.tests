@@ -4,8 +4,9 @@ import tasks
 import server/access_test { Customer }
 import server/request_search
 import server/scenarios {
-  BrowserClient, Reply, TestClient, anonymous, as_user, checkpoint, count_writes_containing, day,
-  kill, run_command, send_sigterm, set_disk_fault, start, stored_rows, wait,
+  BrowserClient, Reply, StoredRow, TestClient, anonymous, as_user, checkpoint,
+  count_writes_containing, day, kill, power_loss, run_command, send_sigterm, set_disk_fault, start,
+  stored_rows, wait,
 }
 import server/two_worlds
 import ./grid { Grid }
@@ -776,6 +777,45 @@ test "an answer that races the test's deletion is accepted or cleanly refused" w
     }))
 
     expect statuses == [204, 204] or statuses == [204, 401]
+  })
+}
+
+// Returns the path of a new test, and its prospects, who have all answered.
+fn create_answered_test(founder: TestClient, size: Int) -> (Text, List<TestClient>) {
+  path = create_one_list_test(founder)
+  invited = List.filled_by(size, i => invite(founder, path, "prospect {i}"))
+  for prospect in invited { expect answer(prospect, "10", "20", "30").status() == 204 }
+  (path, invited)
+}
+
+fn rows_of_tests() -> List<StoredRow> {
+  ["tests", "invitations", "answers"].flat_map(table => stored_rows(table))
+}
+
+// The sizes are on either side of what one change may remove.
+test "a deleted test of any size ends at once, and is soon gone with nothing else" with scenarios {
+  (size, deletes_account, crashes) = (each(0, 100, 201), each(false, true), each(false, true))
+  with_server(() => {
+    (ann, bo) = (sign_up("ann"), sign_up("bo"))
+    _ = create_answered_test(bo, 2)
+    if not deletes_account { _ = create_answered_test(ann, 2) }
+    others = rows_of_tests()
+
+    (path, invited) = create_answered_test(ann, size)
+    expect ann.delete(if deletes_account { "/me" } else { path }).status() == 204
+    if crashes {
+      power_loss()
+      start([])
+    }
+
+    for prospect in invited.last_items(1) {
+      expect prospect.get("/invitation").status() == 401
+      expect answer(prospect, "1", "2", "3").status() == 401
+    }
+
+    expect ann.get(path).status() == if deletes_account { 401 } else { 404 }
+    wait(1m)
+    expect rows_of_tests() == others
   })
 }
 

@@ -16,6 +16,9 @@ const max_tests_per_founder = 100
 const max_invitations_per_test = 5_000
 const max_invitations_per_founder = 20_000
 
+// A change needs memory for each row that it removes, and a full server has little to spare.
+const max_removals_per_table = 100
+
 pub type Title = Text where 1 <= it.char_count() <= 200
 pub type Description = Text where it.char_count() <= 4_000
 
@@ -183,6 +186,13 @@ pub State is saved_state.Stored {
     kept_nothing_left_behind =
       tx.keeps_rule("a deleted test leaves no invitations or answers", nothing_left_behind)
     proved require kept_nothing_left_behind
+
+    tx.guard_rule(
+      "a change removes few enough rows to work on a full server",
+      before.tests.size() - tests.size() <= max_removals_per_table
+        and before.invitations.size() - invitations.size() <= max_removals_per_table
+        and before.answers.size() - answers.size() <= max_removals_per_table,
+    )
 
     // A request may run into these, so they're checked and not proved.
     tx.guard_rule(
