@@ -30,6 +30,8 @@
     were saved, each in its own plan's box.
 16. Sending the filled-in form untouched saves just the amounts that it shows, and I still count
     once.
+17. We can delete a test however full the server is. Once we're told that it's deleted, nobody can
+    see or answer it, even after a crash, and no other test changes.
 
 ## Other rules
 - While a test is open, its founders don't see even how many have answered.

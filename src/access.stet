@@ -13,10 +13,14 @@ pub fn own_test(state: State, founder: Str, id: Str) -> PriceTest {
   error.found(state.tests.get((founder, id)))
 }
 
-// Returns the prospect's key, and the one test that they were invited to.
+// Returns the prospect's key, and the one test that they were invited to, unless it's deleted.
 pub fn invitation(state: State, prospect: Str) -> (ProspectKey, PriceTest) {
   claim every key: ProspectKey {
-    if key.2 == prospect and state.invitations.row(key) is not none { succeeds }
+    if key.2 == prospect
+        and state.invitations.row(key) is not none
+        and state.tests.row((key.0, key.1)) is not none {
+      succeeds
+    }
   }
 
   claim if succeeds {
@@ -26,7 +30,7 @@ pub fn invitation(state: State, prospect: Str) -> (ProspectKey, PriceTest) {
   }
 
   (key, _) = error.found(state.invitations.find(it => it.prospect, prospect))
-  (key, state.tests.get((key.0, key.1)) else panic("an invitation is deleted with its test"))
+  (key, error.found(state.tests.get((key.0, key.1))))
 }
 
 pub fn check_open(price_test: PriceTest) {

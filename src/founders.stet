@@ -13,7 +13,10 @@ import ./grid { Grid }
 import ./links
 import ./plan_texts { NewPlans, PlanTexts, Unit }
 import ./report { Report }
-import ./state { database, Description, Invitation, PriceTest, ProspectName, State, Status, Title }
+import ./state {
+  clean_up_deleted, database, Description, Invitation, PriceTest, ProspectName, State, Status,
+  Title,
+}
 
 pub fn add_routes(edit router: http.Router<Text>) {
   // The longest texts take 89 KB if each character is sent as a pair of JSON escapes.
@@ -30,6 +33,8 @@ pub fn add_routes(edit router: http.Router<Text>) {
     http.Options { slow: :finish },
     group => group.read("GET /tests/:id/report", show_report),
   )
+
+  database.background(edit router, operator => clean_up_deleted(operator))
 }
 
 pub data TestReply is Json {
@@ -121,12 +126,20 @@ pub fn show_test(state: State, founder: Str, id: Str) -> TestReply {
 }
 
 fn delete(caller: SignedIn<Text>, request: Request, id: Str) -> Response {
-  database.write(request, caller, (state, tx) => delete_test(edit state, tx.user_id, id))
+  database.write(request, caller, (state, tx) => {
+    tx.allow_when_full()
+    delete_test(edit state, tx.user_id, id, tx.now)
+  })
 }
 
-pub fn delete_test(edit state: State, founder: Str, id: Str) -> Response {
+pub fn delete_test(edit state: State, founder: Str, id: Str, now: Moment) -> Response {
+  // A founder can delete any test of theirs. It's gone at once, and no other test changes.
+  claim succeeds == ((old state).tests.row((founder, id)) is not none)
+  claim state.tests.row((founder, id)) is none
+    and state.tests.differs_only_at(old state.tests, (founder, id))
+
   _ = access.own_test(state, founder, id)
-  state.remove_test((founder, id))
+  state.remove_test((founder, id), now)
   http.empty(204)
 }
 

@@ -789,12 +789,12 @@ fn create_answered_test(founder: TestClient, size: Int) -> (Text, List<TestClien
 }
 
 fn rows_of_tests() -> List<StoredRow> {
-  ["tests", "invitations", "answers"].flat_map(table => stored_rows(table))
+  ["tests", "invitations", "answers", "deleted_tests"].flat_map(table => stored_rows(table))
 }
 
 // The sizes are on either side of what one change may remove.
 test "a deleted test of any size ends at once, and is soon gone with nothing else" with scenarios {
-  (size, deletes_account, crashes) = (each(0, 100, 201), each(false, true), each(false, true))
+  (size, deletes_account, crashes) = (each(0, 25, 26, 201), each(false, true), each(false, true))
   with_server(() => {
     (ann, bo) = (sign_up("ann"), sign_up("bo"))
     _ = create_answered_test(bo, 2)
@@ -816,6 +816,29 @@ test "a deleted test of any size ends at once, and is soon gone with nothing els
     expect ann.get(path).status() == if deletes_account { 401 } else { 404 }
     wait(1m)
     expect rows_of_tests() == others
+  })
+}
+
+// This runs with a crash, a power loss, a full disk or a failed sync at each step in turn.
+test "whatever fails, a test is either whole or deleted, and stays deleted once we're told"
+    with scenarios {
+  with_server(() => {
+    ann = sign_up("ann")
+    _ = create_answered_test(ann, 1)
+    others = rows_of_tests()
+    (path, invited) = create_answered_test(ann, 26)
+    whole = rows_of_tests()
+    reply = simulate(() => {
+      deletion = ann.delete(path)
+      wait(1s)
+      deletion
+    })
+
+    is_deleted = ann.get(path).status() == 404
+    if reply.end is :status(204) { expect is_deleted }
+    expect invited[25].get("/invitation").status() == if is_deleted { 401 } else { 200 }
+    wait(1m)
+    expect rows_of_tests() == if is_deleted { others } else { whole }
   })
 }
 

@@ -14,7 +14,7 @@ pub type Call =
   | create(id: Text, new: NewTest)
   | list
   | show(id: Text)
-  | delete(id: Text)
+  | delete(id: Text, now: Moment)
   | invite(id: Text, invitation: Invitation, wants_new_token: Bool, new_id: Text)
   | close(id: Text)
   | report(id: Text)
@@ -38,7 +38,7 @@ fn reply_to(edit state: State, caller: SignedIn<Text>, call: Call) -> Outcome {
     :create(id, new) => :response(founders.add_test(edit state, caller.id, id, new))
     :list => :tests(founders.list_tests(state, caller.id))
     :show(id) => :one_test(founders.show_test(state, caller.id, id))
-    :delete(id) => :response(founders.delete_test(edit state, caller.id, id))
+    :delete(id, now) => :response(founders.delete_test(edit state, caller.id, id, now))
     :invite(id, invitation, wants_new_token, new_id) => :response(
       founders.add_invitation(edit state, caller.id, id, invitation, wants_new_token, new_id)
     )
@@ -91,7 +91,7 @@ pub fn sealed_answers_change_no_reply(
 // Whether the call deletes this test, or asks for a new token for this name in it.
 spec fn Call.asks_to_end(self, test_id: Str, name: Str) -> Bool {
   match self {
-    :delete(id) => id == test_id
+    :delete(id, _) => id == test_id
     :invite(id, invitation, wants_new_token, _) => wants_new_token
       and id == test_id
       and unicode.name_key(invitation.name) == unicode.name_key(name)

@@ -1,9 +1,10 @@
 // The stored data, and the rules that every change to it has to pass.
-part answers
+part answers, deletion
 
 import error
 import unicode
 import server/http { SignedIn }
+import server/jobs
 import server/private_rows { Private }
 import server/saved_state { Tx }
 import server/store
@@ -17,7 +18,7 @@ const max_invitations_per_test = 5_000
 const max_invitations_per_founder = 20_000
 
 // A change needs memory for each row that it removes, and a full server has little to spare.
-const max_removals_per_table = 100
+const max_removals_per_table = 25
 
 pub type Title = Text where 1 <= it.char_count() <= 200
 pub type Description = Text where it.char_count() <= 4_000
@@ -68,35 +69,26 @@ pub type State {
   // An answer's `owner` is its test's id. The table is private, so that no route can even count
   // it. They go through answers.stet.
   answers: store.Table<ProspectKey, Private<Limits>> = store.Table(),
+
+  deleted_tests: store.Table<TestKey, DeletedTest, store.InMemory, DeletedTestIndexes> =
+    store.Table(),
 }
 
 pub State is store.Tables
-
-pub fn State.remove_test(edit self, key: TestKey) {
-  // A new table won't compile until it's listed here.
-  State { tests: _, invitations: _, answers: _ } = self
-  @tests.remove(key)
-  _ = @invitations.remove_range(:under(key))
-  _ = @answers.remove_range(:under(key))
-}
 
 pub fn State.prospect_with_token(self, token_hash: Str) -> ProspectKey? {
   // A token only finds the invitation that has it now, so one that was replaced finds none.
   claim if result is some(key) { @invitations.row(key)?.token_hash == token_hash }
 
+  // Nor does it find one that's left over from a deleted test.
+  claim if result is some(key) { @tests.row((key.0, key.1)) is not none }
+
   (key, _) = try @invitations.find(it => it.token_hash, token_hash)
+  if not @tests.has((key.0, key.1)) { return none }
   key
 }
 
 pub const database = saved_state.Database<State>.new()
-
-// Deletes one test of a founder who has left, so that other writers don't wait for them all. The
-// library calls it as that founder, until it returns false.
-pub fn State.remove_next_test(edit self, edit tx: Tx, _founder: Str) -> Bool {
-  [(_, id)] = @tests.all().under(tx.user_id).limit(1).keys() else return false
-  @remove_test((tx.user_id, id))
-  true
-}
 
 pub State is saved_state.Stored {
   keeps_members = true
@@ -110,7 +102,7 @@ pub State is saved_state.Stored {
   // This runs after every change. If a rule is broken, nothing is saved.
   fn rules(before: State, after: State, edit tx: Tx) {
     // A new table won't compile until it's listed here.
-    State { tests, invitations, answers } = after
+    State { tests, invitations, answers, deleted_tests } = after
 
     only_own_tests = tests.all_changes(before.tests, ((founder, _), _, _) => founder == tx.user_id)
     kept_only_own_tests = tx.keeps_rule("only its founder changes a test", only_own_tests)
@@ -173,18 +165,24 @@ pub State is saved_state.Stored {
       },
     )
     kept_invitations_last = tx.keeps_rule(
-      "an invitation is made while its test is open, keeps its name, and goes only with the test",
+      "an invitation is made while its test is open, keeps its name, and lasts as long as the test",
       invitations_last,
     )
     proved require kept_invitations_last
 
-    nothing_left_behind = tests.all_changes(before.tests, (key, _, price_test) => {
-      price_test is not none
-        or (invitations.count_under(key) == 0 and answers.count_under(key) == 0)
-    })
+    nothing_left_behind = tests.all_changes(
+      before.tests,
+      (key, _, now) => now is not none or deleted_tests.has(key),
+    )
+      and deleted_tests.all_changes(before.deleted_tests, (key, _, now) => match now {
+        some(_) => not tests.has(key)
+        none => invitations.count_under(key) == 0 and answers.count_under(key) == 0
+      })
 
-    kept_nothing_left_behind =
-      tx.keeps_rule("a deleted test leaves no invitations or answers", nothing_left_behind)
+    kept_nothing_left_behind = tx.keeps_rule(
+      "a deleted test is listed for cleaning up until it has no invitations or answers",
+      nothing_left_behind,
+    )
     proved require kept_nothing_left_behind
 
     tx.guard_rule(

@@ -23,6 +23,12 @@ fn with_closed_test() -> State {
   state
 }
 
+fn with_deleted_test() -> State {
+  var state = with_open_test()
+  state.remove_test(anns_test, Moment.epoch())
+  state
+}
+
 fn State.answer(edit self, key: TestKey, prospect: Str, basic: plans.Price) {
   @answers.put((key.0, key.1, prospect), Private(key.1, Limits { basic, standard: 0, premium: 0 }))
 }
@@ -40,8 +46,8 @@ fn State.allows(self, user_id: Str, make_edit: fn(edit State)) -> Bool {
 
 test "only its founder changes a test" {
   open = with_open_test()
-  expect open.allows("ann", state => state.remove_test(anns_test))
-  expect not open.allows("bo", state => state.remove_test(anns_test))
+  expect open.allows("ann", state => state.remove_test(anns_test, Moment.epoch()))
+  expect not open.allows("bo", state => state.remove_test(anns_test, Moment.epoch()))
   expect not open.allows("bo", state => state.tests.put(("ann", "other"), sample))
 }
 
@@ -93,9 +99,9 @@ test "an answer is written by its prospect while the test is open" {
   expect not open.allows("pat", state => state.answers.put(("ann", "t", "pat"), misfiled))
 }
 
-test "an answer is removed only with its test" {
+test "an answer is removed only once its test is deleted" {
   closed = with_closed_test()
-  expect closed.allows("ann", state => state.remove_test(anns_test))
+  expect with_deleted_test().allows("ann", state => state.remove_batch(anns_test))
   expect not closed.allows(each("ann", "pat"), state => state.answers.remove(("ann", "t", "pat")))
 }
 
@@ -115,7 +121,7 @@ test "an invitation is made only while its test is open" {
 }
 
 // Otherwise Pat could be invited afresh, and answer a second time.
-test "an invitation keeps its name, and is removed only with its test" {
+test "an invitation keeps its name, and lasts as long as its test" {
   open = with_open_test()
   pat: ProspectKey = ("ann", "t", "pat")
   (name, expected) = each((" PAT", true), ("quinn", false))
@@ -131,10 +137,60 @@ test "a test isn't deleted without its invitations and its answers" {
   })
 }
 
-test "deleting a test leaves nothing of it behind" {
-  var state = with_closed_test()
-  state.remove_test(anns_test)
+test "a deleted test stays listed until its invitations and its answers are gone" {
+  expect not with_deleted_test().allows("ann", state => {
+    state.deleted_tests.remove(anns_test)
+    if each(true, false) { state.invitations.clear() } else { state.answers.clear() }
+  })
+}
+
+test "only a deleted test is listed for cleaning up" {
+  listed = DeletedTest { next_batch: Moment.epoch() }
+  expect not with_open_test().allows("ann", state => state.deleted_tests.put(anns_test, listed))
+}
+
+test "a deleted test's invitations can't be used while they wait to be removed" {
+  deleted = with_deleted_test()
+  expect deleted.invitations.size() == 1 and deleted.prospect_with_token("pat") is none
+  expect access.invitation(deleted, "pat") fails error.Error { status: 404, .. }
+  expect not deleted.allows("pat", state => state.answer(anns_test, "pat", 20))
+}
+
+type Headcount = Int where 0 <= it <= 110
+
+// The number of batches depends only on how many were invited.
+test "deleting a test leaves nothing of it behind" (invited: Headcount, silent: Headcount) {
+  var state = State {}
+  state.tests.put(anns_test, sample)
+  for i in 0..invited {
+    state.invite(anns_test, "{i}")
+    if i >= silent { state.answer(anns_test, "{i}", 10) }
+  }
+
+  state.remove_test(anns_test, Moment.epoch())
+  for _ in 0..max(invited.ceil_div(25), 1) {
+    expect state.deleted_tests.has(anns_test)
+    expect state.allows("ann", edited => edited.remove_batch(anns_test))
+    state.remove_batch(anns_test)
+  }
+
   expect state.tests.size() + state.invitations.size() + state.answers.size() == 0
+  expect state.deleted_tests.size() == 0
+}
+
+test "a change removes at most 25 rows of a table" {
+  count = each(25, 26)
+  var deleted = with_deleted_test()
+  for i in 1..count {
+    deleted.invite(anns_test, "{i}")
+    deleted.answer(anns_test, "{i}", 10)
+  }
+
+  is_allowed = deleted.allows("ann", state => {
+    if each(true, false) { state.invitations.clear() } else { state.answers.clear() }
+  })
+
+  expect is_allowed == (count == 25)
 }
 
 test "a test has at most 5,000 invitations, and a founder 20,000" {
@@ -157,6 +213,7 @@ test "a founder who leaves takes their own rows, and nobody else's" {
   state.answer(("bo", "t"), "quinn", 10)
   state.tests.put(("ann", "second"), sample)
   while state.remove_next_test(edit tx, "ann") {}
+  for key in state.deleted_tests.all().keys() { state.remove_batch(key) }
   expect state.answers.all().keys() == [("bo", "t", "quinn")]
   expect state.invitations.all().keys() == [("bo", "t", "quinn")]
   expect state.tests.all().keys() == [("bo", "t")]

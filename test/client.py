@@ -97,4 +97,4 @@ def within_a_minute(is_done):
     deadline = time.monotonic() + 60
     while not is_done():
         assert time.monotonic() < deadline, "a minute has passed"
-        time.sleep(0.1)
+        time.sleep(1)
