@@ -19,6 +19,12 @@ def start(**settings):
     return server
 
 
+def restart(server, **settings):
+    server.kill()
+    server.wait()
+    return start(**settings)
+
+
 def headers_for(token, key):
     headers = {"content-type": "application/json"}
     if token:

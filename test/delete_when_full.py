@@ -2,7 +2,7 @@
 """Fills the built server with tests of 5,000, and makes room by deleting two, then an account."""
 from collections import Counter
 
-from client import call, call_all, ok, page, sign_up, start, within_a_minute
+from client import call, call_all, ok, page, restart, sign_up, start, within_a_minute
 
 GRID = {"basic": [10], "standard": [30], "premium": [50]}
 
@@ -44,12 +44,6 @@ def assert_links_are_dead(path):
         assert status == 404 and "This link doesn" in html, status
 
 
-def restart(**settings):
-    server.kill()
-    server.wait()
-    return start(**settings)
-
-
 server = start(STET_MEMORY="64M")
 try:
     bolt = sign_up("bolt")
@@ -81,13 +75,13 @@ try:
 
     assert all(len(links[path]) == 5_000 for path in tests[bo])
     assert call("DELETE", "/me", bo)[0] == 204
-    server = restart(STET_MEMORY="64M")
+    server = restart(server, STET_MEMORY="64M")
     for path in tests[bo]:
         assert_links_are_dead(path)
     within_a_minute(lambda: answer(pat, 10, 0, 60) == 204)
     assert report(bolt, bolts_test) == (1, 50)
 
-    server = restart()
+    server = restart(server)
     assert report(ann, tests[ann][2]) == (5_000, 50_000)
 finally:
     server.kill()
