@@ -7,6 +7,7 @@ import json { Json }
 import unicode
 import server/auth
 import server/http { Created, Reply, Request, Response, SignedIn }
+import server/saved_state { Tx }
 import server/verbs { Verbs }
 import ./access
 import ./grid { Grid }
@@ -126,10 +127,17 @@ pub fn show_test(state: State, founder: Str, id: Str) -> TestReply {
 }
 
 fn delete(caller: SignedIn<Text>, request: Request, id: Str) -> Response {
-  database.write(request, caller, (state, tx) => {
-    tx.allow_when_full()
-    delete_test(edit state, tx.user_id, id, tx.now)
-  })
+  database.write(request, caller, (state, tx) => delete_in(edit state, edit tx, id)) catch refusal {
+    if refusal.status is not 429 | 507 or not refusal.had_no_effect() { fail refusal }
+
+    // There may be no room for the idempotency key. Without it, a retry gets 404 and does nothing.
+    database.change(caller, (state, tx) => delete_in(edit state, edit tx, id))
+  }
+}
+
+fn delete_in(edit state: State, edit tx: Tx, id: Str) -> Response {
+  tx.allow_when_full()
+  delete_test(edit state, tx.user_id, id, tx.now)
 }
 
 pub fn delete_test(edit state: State, founder: Str, id: Str, now: Moment) -> Response {
