@@ -1,17 +1,7 @@
 #!/usr/bin/env python3
 """Fills an account with tests whose texts are all at their limits, and answers one on its page."""
 from client import ok, page, start
-
-PLANS = ["basic", "standard", "premium"]
-CLEF = "\U0001d11e"  # Python's JSON writes this in 12 bytes.
-
-TEXTS = {
-    "title": CLEF * 200,
-    "description": CLEF * 4_000,
-    "unit": CLEF * 40,
-    "plans": {plan: {"name": CLEF * 59 + plan[0], "description": CLEF * 1_000} for plan in PLANS},
-}
-GRID = {plan: [999_990.99 + step for step in range(-1, 9)] for plan in PLANS}
+from longest import CLEF, GRID, PLANS, TEXTS
 
 server = start()
 try:
