@@ -5,8 +5,8 @@ import server/access_test { Customer }
 import server/request_search
 import server/scenarios {
   BrowserClient, Reply, StoredRow, TestClient, anonymous, as_user, checkpoint,
-  count_writes_containing, day, kill, power_loss, run_command, send_sigterm, set_disk_fault, start,
-  stored_rows, wait,
+  count_files_containing, count_writes_containing, day, kill, power_loss, run_command, send_sigterm,
+  set_disk_fault, start, stored_rows, wait,
 }
 import server/two_worlds
 import ./grid { Grid }
@@ -839,6 +839,41 @@ test "whatever fails, a test is either whole or deleted, and stays deleted once 
     expect invited[25].get("/invitation").status() == if is_deleted { 401 } else { 200 }
     wait(1m)
     expect rows_of_tests() == if is_deleted { others } else { whole }
+  })
+}
+
+fn with_key(founder: TestClient, key: Str) -> TestClient {
+  founder.with_header("idempotency-key", key)
+}
+
+test "a day after a test is deleted, its title and its prospect's name are in no file"
+    with scenarios {
+  (is_deleted_at_once, deletes_account) = (each(false, true), each(false, true))
+  with_server(() => {
+    ann = sign_up("ann")
+    okapi = acme.replace("Acme", "Okapi")
+    created = with_key(ann, "k1").post("/tests", okapi)
+    if not is_deleted_at_once {
+      wait(23h)
+      repeat = with_key(ann, "k1").post("/tests", okapi)
+      expect repeat.status() == 201 and repeat.body == created.body
+      expect ann.get("/tests").int_at("tests.size") == 1
+    }
+
+    path = "/tests/{created.text_at("id")}"
+    quagga = invite(with_key(ann, "k2"), path, "quagga@example.com")
+    if not is_deleted_at_once { expect answer(quagga, "10", "20", "30").status() == 204 }
+    for text in ["Okapi", "quagga"] { expect count_files_containing(text) > 0 }
+
+    deletion = if deletes_account {
+      ann.call("DELETE", "/me", `{"password":"ann password"}`)
+    } else {
+      ann.delete(path)
+    }
+
+    expect deletion.status() == 204
+    wait(day)
+    for text in ["Okapi", "quagga"] { expect count_files_containing(text) == 0 }
   })
 }
 
