@@ -877,6 +877,66 @@ test "a day after a test is deleted, its title and its prospect's name are in no
   })
 }
 
+type Write = create | invite(Slot, Name, new_token: Bool) | close(Slot) | delete(Slot)
+type Writes = List<Write> where it.size <= 10
+
+// Every text that the founder writes has this in it.
+const mark = "Okapi"
+
+fn Write.request(self, founder: TestClient, paths: [Text]) -> scenarios.Call {
+  match self {
+    :create => {
+      fields =
+        "\"description\":\"{mark.repeat(800)}\",\"unit\":\"{mark}\",{basic_with("name", mark)}"
+      founder.new_request("POST", "/tests", acme_with(fields).replace("Acme", mark))
+    }
+    :invite(slot, name, new_token) => {
+      body = json.encode(InvitationBody { prospect: "{mark} {name}", new_token })
+      founder.new_request("POST", "{paths[slot]}/invitations", body)
+    }
+    :close(slot) => founder.new_request("POST", "{paths[slot]}/close", "")
+    :delete(slot) => founder.new_request("DELETE", paths[slot], "")
+  }
+}
+
+test "a key keeps little and no text, and a retry under it does nothing" (writes: Writes)
+    with scenarios {
+  with_server(() => {
+    ann = sign_up("ann")
+    var paths = List<Text>(), done = List<(Write, scenarios.Call, Reply)>()
+    for i, write in List.filled(3, Write.create) + writes {
+      request = write.request(with_key(ann, "key {i}"), paths)
+      reply = request.send()
+      if write is :create { paths.push("/tests/{reply.text_at("id")}") }
+      if reply.status() < 300 { done.push((write, request, reply)) }
+    }
+
+    // Texts are kept only in the rows that a deletion removes.
+    kill()
+    start([])
+    wait(1s)
+    for row in stored_rows().filter(row => row.table != "tests" and row.table != "invitations") {
+      expect not row.key.contains(mark) and not row.value.contains(mark)
+      expect row.key.size + row.value.size < 500
+    }
+
+    rows = rows_of_tests()
+    for (write, request, first) in done {
+      repeat = request.send()
+      match write {
+        :invite(_, _, _) => expect_refusal(repeat, 409, "already_done")
+        :close(slot) if ann.get(paths[slot]).status() == 404 => expect repeat.status() == 404
+        else => {
+          expect repeat.status() == first.status() and repeat.body == first.body
+          expect repeat.header("x-already-done") == "1"
+        }
+      }
+    }
+
+    expect rows_of_tests() == rows
+  })
+}
+
 fn link_for(founder: TestClient, path: Str, name: Str, new_token: Bool? = none) -> Text {
   post_invitation(founder, path, name, new_token).text_at("link")
 }
