@@ -32,6 +32,9 @@
     once.
 17. We can delete a test however full the server is. Once we're told that it's deleted, nobody can
     see or answer it, even after a crash, and no other test changes.
+18. A day after we delete a test or our account, none of those tests' texts or prospects' names is in
+    a running server's files.
+19. A retry of our request under the same key, within a day, never acts twice.
 
 ## Other rules
 - While a test is open, its founders don't see even how many have answered.
@@ -63,7 +66,9 @@
 - The same grid and answers always get the same report, resamples included.
 - A startup's founders share one account. It may have 100 tests and 20,000 invitations, with 5,000
   in one test. A title or a prospect's name has up to 200 characters, and a description 4,000.
-- The replies that are kept for a day under idempotency keys are outside those quotas.
+- A repeated creation gets the first reply, even if the test has since closed or been deleted. A
+  repeated close gets the first reply until the test is deleted, and then 404.
+- A deletion whose key there's no room for goes ahead without it, so its repeat gets 404.
 - The join code has to match exactly, with its case and spaces. It's checked before the name and the
   password, and a body that it can't be read from gets the same 403. If none is set, one that's sent
   is ignored.

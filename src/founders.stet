@@ -14,6 +14,7 @@ import ./grid { Grid }
 import ./links
 import ./plan_texts { NewPlans, PlanTexts, Unit }
 import ./report { Report }
+import ./retries
 import ./state {
   clean_up_deleted, database, Description, Invitation, PriceTest, ProspectName, State, Status,
   Title,
@@ -68,31 +69,36 @@ pub data NewTest is Json {
   grid: Grid,
 }
 
+fn NewTest.price_test(self) -> PriceTest {
+  PriceTest {
+    title: @title,
+    description: @description,
+    unit: @unit,
+    plans: @plans.with_defaults(),
+    grid: @grid,
+  }
+}
+
 fn create(caller: SignedIn<Text>, request: Request, new: NewTest) -> Response {
   lowest = new.grid.price_lists().first()
   _ = error.check_field("grid", lowest, "must allow basic <= standard <= premium")
   new.plans.with_defaults().check_names_differ()
-  database.write(request, caller, (state, tx) => {
+  kept = database.write(request, caller, (state, tx) => {
     id = tx.new_id()
     add_test(edit state, tx.user_id, id, new)
+    retries.keep_id(id)
   })
+
+  // A repeat has the same body, so this is the first reply, whatever has become of the test.
+  retries.reply_for(kept, Created(test_reply(retries.id_in(kept), new.price_test())).respond())
 }
 
-pub fn add_test(edit state: State, founder: Str, id: Str, new: NewTest) -> Response {
+pub fn add_test(edit state: State, founder: Str, id: Str, new: NewTest) {
   claim state.tests.row((founder, id)) is some(added)
     and added.grid == new.grid
     and added.status is :open
 
-  price_test = PriceTest {
-    title: new.title,
-    description: new.description,
-    unit: new.unit,
-    plans: new.plans.with_defaults(),
-    grid: new.grid,
-  }
-
-  state.tests.insert((founder, id), price_test)
-  Created(test_reply(id, price_test)).respond()
+  state.tests.insert((founder, id), new.price_test())
 }
 
 pub data TestsReply is Json { tests: List<TestReply> }
@@ -157,12 +163,15 @@ data InviteeReply is Json { prospect: Text }
 fn invite(caller: SignedIn<Text>, request: Request, id: Str, invitee: Invitee) -> Response {
   token = auth.new_prefixed_token("invite_")
   invitation = Invitation { name: invitee.prospect, token_hash: codec.hex(token.hash) }
-  response = database.write(request, caller, (state, tx) => {
+  kept = database.write(request, caller, (state, tx) => {
     new_id = tx.new_id()
     add_invitation(edit state, tx.user_id, id, invitation, invitee.new_token, new_id)
+    retries.keep_nothing()
   })
 
-  response.with_token("token", token).with_token("link", links.link_for(token))
+  retries.reply_for(kept, Created(InviteeReply { prospect: invitation.name }).respond())
+    .with_token("token", token)
+    .with_token("link", links.link_for(token))
 }
 
 // A new token keeps its prospect's id, so that their answer stays and they still count once. Only a
@@ -174,7 +183,7 @@ pub fn add_invitation(
   invitation: Invitation,
   wants_new_token: Bool,
   new_id: Str,
-) -> Response {
+) {
   // An open test takes a name that it doesn't have, or gives a new token to one that it has.
   claim succeeds
     == ((old state).tests.row((founder, id))?.status == :open
@@ -193,8 +202,6 @@ pub fn add_invitation(
       fail error.new(404, "This test has nobody by that name.", code: "not_invited")
     none => state.invitations.insert((founder, id, "prospect:{new_id}"), invitation)
   }
-
-  Created(InviteeReply { prospect: invitation.name }).respond()
 }
 
 spec fn has_invited(state: State, founder: Str, id: Str, name: Str) -> Bool {
@@ -205,20 +212,27 @@ spec fn has_invited(state: State, founder: Str, id: Str, name: Str) -> Bool {
 }
 
 fn close(caller: SignedIn<Text>, request: Request, id: Str) -> Response {
-  database.write(request, caller, (state, tx) => close_test(edit state, tx.user_id, id))
+  kept = database.write(request, caller, (state, tx) => {
+    close_test(edit state, tx.user_id, id)
+    retries.keep_nothing()
+  })
+
+  // A closed test never changes, so a repeat gets the first reply until the test is deleted.
+  retries.reply_for(kept, http.json_of(200, show_test(database.state(), caller.id, id)))
 }
 
 // Closing a closed test changes nothing.
-pub fn close_test(edit state: State, founder: Str, id: Str) -> Response {
+pub fn close_test(edit state: State, founder: Str, id: Str) {
   claim succeeds == ((old state).tests.row((founder, id)) is not none)
   claim if succeeds {
     state.tests.row((founder, id))?.status == :closed
       and state.tests.differs_only_at(old state.tests, (founder, id))
   }
 
-  closed = PriceTest { ..access.own_test(state, founder, id), status: :closed }
-  state.tests.put((founder, id), closed)
-  http.json_of(200, test_reply(id, closed))
+  own = access.own_test(state, founder, id)
+  if own.status is :open {
+    state.tests.put((founder, id), PriceTest { ..own, status: :closed })
+  }
 }
 
 pub data ReportReply is Json { title: Text, report: format.Flat<Report> }

@@ -19,6 +19,7 @@ import ./pages
 import ./privacy
 import ./prospects
 import ./receipt
+import ./retries
 import ./state { database }
 
 // A stored answer can be read only for the founder of its test, once that has closed.
@@ -87,12 +88,21 @@ fn main() {
 
   http_config = http.Config {
     max_body: 65_536,
+    max_kept_response: retries.max_kept_bytes,
     logged_params: ["id"],  // The log shows each write's :id, so it mustn't be a secret.
+  }
+
+  store_options = saved_state.Options {
+    max_idempotency_keys_per_caller: retries.max_keys_per_founder,
+
+    // A deleted test has to be out of the files in a day, and its rows are only removed afterward.
+    erase_within: 1h,
   }
 
   // Check the settings first, since opening the data may upgrade it, and that can't be undone.
   http_config.validate(host)
-  with saved_state.Store = database.open(), settings.Given = settings.give(join_policy) {
+  with saved_state.Store = database.open(store_options),
+      settings.Given = settings.give(join_policy) {
     // Up to four cores serve requests. They share what's provided above, and each has its own
     // copy of anything that's created inside this call.
     cores.each(config.core_count(port), _ => {

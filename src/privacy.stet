@@ -29,20 +29,27 @@ type Outcome =
   | one_test(TestReply)
   | report(ReportReply)
   | invitation(InvitationReply)
-  | accepted
+  | accepted  // The reply is made from the request alone, and any new id or token.
   | refused(error.Error)
 
 fn reply_to(edit state: State, caller: SignedIn<Text>, call: Call) -> Outcome {
   match call {
     :sign_in(token_hash) => :signed_in(state.prospect_with_token(token_hash))
-    :create(id, new) => :response(founders.add_test(edit state, caller.id, id, new))
+    :create(id, new) => {
+      founders.add_test(edit state, caller.id, id, new)
+      :accepted
+    }
     :list => :tests(founders.list_tests(state, caller.id))
     :show(id) => :one_test(founders.show_test(state, caller.id, id))
     :delete(id, now) => :response(founders.delete_test(edit state, caller.id, id, now))
-    :invite(id, invitation, wants_new_token, new_id) => :response(
+    :invite(id, invitation, wants_new_token, new_id) => {
       founders.add_invitation(edit state, caller.id, id, invitation, wants_new_token, new_id)
-    )
-    :close(id) => :response(founders.close_test(edit state, caller.id, id))
+      :accepted
+    }
+    :close(id) => {
+      founders.close_test(edit state, caller.id, id)
+      :one_test(founders.show_test(state, caller.id, id))
+    }
     :report(id) => :report(founders.report_on(state, caller, id))
     :show_invitation => :invitation(prospects.show_invitation(state, caller.id))
     :open_link(cookies) => :response(links.page_for(state, caller.id, cookies))

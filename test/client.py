@@ -7,6 +7,7 @@ import socket
 import subprocess
 import time
 from decimal import Decimal
+from pathlib import Path
 from urllib.parse import urlencode
 
 
@@ -97,6 +98,10 @@ def ok(*request, key=None):
 
 def sign_up(name):
     return ok("POST", "/join", None, {"name": name, "password": "a long password"})["token"]
+
+
+def megabytes_on_disk():
+    return sum(file.stat().st_size for file in Path("data").iterdir()) / 1e6
 
 
 def within_a_minute(is_done):

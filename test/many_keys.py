@@ -3,10 +3,9 @@
 import shutil
 import time
 from collections import Counter
-from pathlib import Path
 from uuid import uuid4
 
-from client import call_all, ok, sign_up, start
+from client import call_all, megabytes_on_disk, ok, sign_up, start
 from longest import GRID, TEXTS
 
 NEW_TEST = TEXTS | {"grid": GRID}
@@ -41,16 +40,12 @@ def use_whole_quota(founder):
     under_new_keys(founder, 201, invitations)
 
 
-def megabytes_on_disk():
-    return sum(file.stat().st_size for file in Path("data").iterdir()) / 1e6
-
-
 for work in [close_again_and_again, create_and_delete, use_whole_quota]:
     server = start()
     try:
         work(sign_up("ann"))
         ok("POST", "/tests", sign_up("bo"), NEW_TEST, key="k")
-        time.sleep(2)  # The store may be rewriting its files.
+        time.sleep(5)  # The store may be rewriting its files.
         assert megabytes_on_disk() < 100, (work.__name__, megabytes_on_disk())
     finally:
         server.kill()
