@@ -1281,6 +1281,21 @@ fn expect_one_answer(report: Reply, revenue: Str) {
   expect report.int_at("answers") == 1 and report.json_at("best.revenue") == revenue
 }
 
+const few_people = "If few people answer, or the founders send answers themselves, "
+  + "the report can show roughly what you entered."
+
+test "the form warns that the report can show a prospect's amounts, as it does" with scenarios {
+  with_server(() => {
+    ann = sign_up("ann")
+    new_test = `{"title":"Acme","grid":{"basic":[30,40],"standard":[50,60],"premium":[80,90]}}`
+    path = create_test_from(ann, new_test)
+    link = link_for(ann, path, "pat")
+    expect open_link(link).text.contains(few_people)
+    expect says_saved(send_form(link, "33", "57", "84"))
+    expect close_and_report(ann, path).json_at("best.prices.premium") == "80.00"
+  })
+}
+
 test "a link is filled in once its prospect has answered in that browser" with scenarios {
   with_server(() => {
     ann = sign_up("ann")
