@@ -10,7 +10,7 @@ import server/scenarios {
 }
 import server/two_worlds
 import ./grid { Grid }
-import ./page_reader { Page, read_page }
+import ./page_reader { Page, few_people, read_page }
 import ./plans { Limits, Money, Plan, Price }
 import ./report as reports
 
@@ -1268,9 +1268,8 @@ const sent_earlier = "These are the amounts that you sent earlier"
 fn amounts_in(reply: Reply) -> List<Text> {
   page = read_page(reply)
   amounts = page.boxes.map(box => box.value)
-  above_boxes = page.text.cut_text("The most you'd pay\n").0
   is_filled = amounts != ["", "", ""]
-  expect above_boxes.contains(sent_earlier) == is_filled
+  expect page.above_boxes().contains(sent_earlier) == is_filled
   expect reply.contains(sent_earlier) == is_filled
   amounts
 }
@@ -1280,9 +1279,6 @@ fn form_of(amounts: [Text]) -> Text { form_body(amounts[0], amounts[1], amounts[
 fn expect_one_answer(report: Reply, revenue: Str) {
   expect report.int_at("answers") == 1 and report.json_at("best.revenue") == revenue
 }
-
-const few_people = "If few people answer, or the founders send answers themselves, "
-  + "the report can show roughly what you entered."
 
 test "the form warns that the report can show a prospect's amounts, as it does" with scenarios {
   with_server(() => {

@@ -6,6 +6,12 @@ pub data AmountBox { name: Text, label: Text, value: Text, described_as: Text, i
 
 pub data Page { text: Text = "", tags: List<html.Tag> = [], boxes: List<AmountBox> = [] }
 
+pub fn Page.above_boxes(self) -> Str { @text.cut_text("The most you'd pay\n").0 }
+
+pub const few_people = "If few people answer, or the founders send answers themselves, "
+  + "the report can show roughly what you entered."
+
+// Every page that a scene reads is checked for what a form has to say above its boxes.
 pub fn read_page(reply: Reply) -> Page {
   expect reply.header("content-type").starts_with("text/html")
   var page = Page {}, labels = Map<Text, Text>(), by_id = Map<Text, Text>()
@@ -39,5 +45,6 @@ pub fn read_page(reply: Reply) -> Page {
     is_invalid: tag.get("aria-invalid") == "true",
   })
 
+  if not page.boxes.is_empty() { expect page.above_boxes().contains(few_people) }
   page
 }
