@@ -39,7 +39,7 @@
 ## Other rules
 - While a test is open, its founders don't see even how many have answered.
 - Once it closes they get the report alone, and no single answer, though a report on very few
-  answers says much about each.
+  answers says much about each. The form always says so, and that founders can send answers.
 - The service sends no tokens itself. Founders hand them out, so they can answer for anyone by
   keeping a token or asking for a new one, and can zero all answers but one to learn that one.
 - The founders pick the grid when they create the test, since one made from the answers would show

@@ -86,6 +86,9 @@ fn plan_card(shown: InvitationReply, plan: Plan, typed: Typed, wrong: [Plan]) ->
     """
 }
 
+const few_answers_warning = "If few people answer, or the founders send answers themselves, "
+  + "the report can show roughly what you entered."
+
 // The form posts to its own address, so each tab answers for its own link.
 fn form(shown: InvitationReply, typed: Typed, wrong: [Plan], note: Str = "") -> Html {
   cards = Plan.all.map(plan => plan_card(shown, plan, typed, wrong))
@@ -95,6 +98,7 @@ fn form(shown: InvitationReply, typed: Typed, wrong: [Plan], note: Str = "") -> 
       <li>Enter the most you'd pay for each plan. Enter 0 for a plan that you wouldn't pay for.</li>
       <li>Answering again replaces your answer.</li>
       <li>The founders get only a report on everyone's answers, after the test closes.</li>
+      <li>{few_answers_warning}</li>
     </ul>
     <p class="card note">{note}</p>
     <form method="post" autocomplete="off">
