@@ -1510,6 +1510,34 @@ test "an untouched form saves what it shows, even if the answer was replaced" wi
   })
 }
 
+const remembers =
+  "This browser remembers your amounts, " + "and shows them to anyone who opens your link in it."
+
+const sent_from_here = "These are the amounts that you sent earlier from this browser. "
+  + "If you've answered elsewhere since, sending them replaces that answer."
+
+test "a browser's old amounts come with a warning that they may replace a newer answer"
+    with scenarios {
+  with_server(() => {
+    ann = sign_up("ann")
+    path = create_one_list_test(ann)
+    link = link_for(ann, path, "pat")
+    var laptop = new_browser(), phone = new_browser()
+    at_first = read_page(laptop.get(link)).text
+    expect at_first.contains(few_people) and at_first.contains(remembers)
+    expect not at_first.contains("earlier") and not at_first.contains("elsewhere")
+
+    expect says_saved(laptop.post(link, form_body("10", "0", "0")))
+    again = laptop.get(link)
+    expect amounts_in(again) == ["10.00", "0.00", "0.00"]
+    expect read_page(again).text.contains(sent_from_here)
+
+    expect says_saved(phone.post(link, form_body("10", "0", "60")))
+    expect laptop.get(link).body == again.body
+    expect_one_answer(close_and_report(ann, path), "50.00")
+  })
+}
+
 test "forms that are sent from two tabs at once are both filled in later" with scenarios {
   with_server(() => {
     ann = sign_up("ann")
