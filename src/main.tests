@@ -10,7 +10,7 @@ import server/scenarios {
 }
 import server/two_worlds
 import ./grid { Grid }
-import ./page_reader { Page, few_people, read_page }
+import ./page_reader { Page, few_people, read_page, remembers }
 import ./plans { Limits, Money, Plan, Price }
 import ./report as reports
 
@@ -1264,12 +1264,15 @@ fn new_browser() -> BrowserClient { anonymous().with_cookies() }
 
 const sent_earlier = "These are the amounts that you sent earlier"
 
+const sent_from_here = "These are the amounts that you sent earlier from this browser. "
+  + "If you've answered elsewhere since, sending them replaces that answer."
+
 // Returns what an opened link's boxes hold. The page has to say just when they're filled in.
 fn amounts_in(reply: Reply) -> List<Text> {
   page = read_page(reply)
   amounts = page.boxes.map(box => box.value)
   is_filled = amounts != ["", "", ""]
-  expect page.above_boxes().contains(sent_earlier) == is_filled
+  expect page.above_boxes().contains(sent_from_here) == is_filled
   expect reply.contains(sent_earlier) == is_filled
   amounts
 }
@@ -1509,12 +1512,6 @@ test "an untouched form saves what it shows, even if the answer was replaced" wi
     expect_one_answer(close_and_report(ann, path), "30.00")
   })
 }
-
-const remembers =
-  "This browser remembers your amounts, " + "and shows them to anyone who opens your link in it."
-
-const sent_from_here = "These are the amounts that you sent earlier from this browser. "
-  + "If you've answered elsewhere since, sending them replaces that answer."
 
 test "a browser's old amounts come with a warning that they may replace a newer answer"
     with scenarios {

@@ -11,6 +11,9 @@ pub fn Page.above_boxes(self) -> Str { @text.cut_text("The most you'd pay\n").0 
 pub const few_people = "If few people answer, or the founders send answers themselves, "
   + "the report can show roughly what you entered."
 
+pub const remembers =
+  "This browser remembers your amounts, " + "and shows them to anyone who opens your link in it."
+
 // Every page that a scene reads is checked for what a form has to say above its boxes.
 pub fn read_page(reply: Reply) -> Page {
   expect reply.header("content-type").starts_with("text/html")
@@ -45,6 +48,9 @@ pub fn read_page(reply: Reply) -> Page {
     is_invalid: tag.get("aria-invalid") == "true",
   })
 
-  if not page.boxes.is_empty() { expect page.above_boxes().contains(few_people) }
+  if not page.boxes.is_empty() {
+    for said in [few_people, remembers] { expect page.above_boxes().contains(said) }
+  }
+
   page
 }
