@@ -1,9 +1,7 @@
 # Notes
 
 ## Open questions
-- Should the page warn about a shared browser, or offer to forget the amounts? Whoever opens my link
-  in the browser that I answered in can't be told from me, and sees them. For now rules 1 and 11
-  take that person to be me.
+None.
 
 ## Rules that must always hold
 1. The founders learn nothing about my answer until the test closes, and nobody else ever does.
@@ -55,6 +53,8 @@
 - A prospect can replace their answer until the close, but can't read it back from the server, since
   the founders may have kept the token. So the boxes are filled in only with what that browser last
   sent and was told was saved, even if an answer from elsewhere has replaced it since.
+- Whoever uses that browser counts as that prospect, in rules 1 and 11 too. The form always says that
+  it remembers, and there's no button to forget.
 - A browser keeps those amounts for 31 days from that answer, even if the test closes or is deleted.
   Opening the link doesn't extend that. Amounts that come back altered, or twice, are ignored.
 - A late retry of an answer replaces a newer one. That route ignores idempotency keys, since a

@@ -99,6 +99,7 @@ fn form(shown: InvitationReply, typed: Typed, wrong: [Plan], note: Str = "") -> 
       <li>Answering again replaces your answer.</li>
       <li>The founders get only a report on everyone's answers, after the test closes.</li>
       <li>{few_answers_warning}</li>
+      <li>This browser remembers your amounts, and shows them to anyone who opens your link in it.</li>
     </ul>
     <p class="card note">{note}</p>
     <form method="post" autocomplete="off">
@@ -109,7 +110,9 @@ fn form(shown: InvitationReply, typed: Typed, wrong: [Plan], note: Str = "") -> 
 }
 
 const empty_boxes = Typed { basic: "", standard: "", premium: "" }
-const filled_in_note = "These are the amounts that you sent earlier."
+
+const filled_in_note = "These are the amounts that you sent earlier from this browser. "
+  + "If you've answered elsewhere since, sending them replaces that answer."
 
 fn boxes_for(sent: Answer) -> Typed {
   // Sent back untouched, each box is read as the amount that was sent for its own plan.
