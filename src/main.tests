@@ -203,6 +203,25 @@ test "a grid needs 1 to 10 prices a plan, in whole cents, and a list that's in o
   })
 }
 
+fn post_titled(founder: TestClient, title: Str) -> Reply {
+  founder.post("/tests", acme.replace(`"Acme"`, json.quote(title)))
+}
+
+test "a title of only spaces is refused as an empty one is" with scenarios {
+  with_server(() => {
+    ann = sign_up("ann")
+    empty = post_titled(ann, "")
+    for title in ["   ", "\t\n", "\u{3000}"] {
+      refusal = post_titled(ann, title)
+      expect refusal.status() == 400 and refusal.body == empty.body
+    }
+
+    expect ann.get("/tests").int_at("tests.size") == 0
+    created = post_titled(ann, " Acme ")
+    expect created.status() == 201 and created.text_at("title") == " Acme "
+  })
+}
+
 // Returns a new test's body, with these fields and a grid whose only list is 10, 30 and 50.
 fn acme_with(fields: Str) -> Text {
   acme.replace("10,18", "10").replace(`"grid"`, "{fields},\"grid\"")
