@@ -222,6 +222,30 @@ test "a title of only spaces is refused as an empty one is" with scenarios {
   })
 }
 
+const spaces = [" ", "\t", "\n", "\r", "\u{85}", "\u{a0}", "\u{2003}", "\u{2028}", "\u{3000}"]
+type SpaceKind = Int where 0 <= it < spaces.size
+type Padding = List<SpaceKind> where it.size <= 4
+
+test "a title or a name is taken just if it has more than spaces" (padding: Padding, has_word: Bool)
+    with scenarios {
+  outer = padding.map(kind => "{spaces[kind]}").join("")
+  text = "{outer}{if has_word { "Okapi" } else { "" }}{outer}"
+  with_server(() => {
+    ann = sign_up("ann")
+    replies = [
+      post_titled(ann, text),
+      ann.post("/tests", acme_with(basic_with("name", text))),
+      post_invitation(ann, create_test(ann), text),
+    ]
+
+    for reply in replies {
+      expect reply.status() == if has_word { 201 } else { 400 }
+    }
+
+    if has_word { expect replies[0].text_at("title") == text }
+  })
+}
+
 // Returns a new test's body, with these fields and a grid whose only list is 10, 30 and 50.
 fn acme_with(fields: Str) -> Text {
   acme.replace("10,18", "10").replace(`"grid"`, "{fields},\"grid\"")
