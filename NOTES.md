@@ -74,6 +74,7 @@ None.
   is ignored.
 - A report is worked out on each request, so many large ones at once may get 429.
 - Once 70% of the server's memory is in use, every answer gets 507, whether it's new or not.
+- A new title can't be all spaces, which are Unicode's, as for a name. An older test may have one.
 - A unit, a plan, or a plan's name or description may be left out, but null gets 400. Each text is
   kept as it was sent, with its outer spaces.
 - On the page, digits are 0 to 9, leading zeros are allowed, and an outer space is any of Unicode's.

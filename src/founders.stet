@@ -61,8 +61,11 @@ fn test_reply(id: Str, price_test: PriceTest) -> TestReply {
   }
 }
 
+// A stored Title may be all spaces, since earlier releases took those.
+pub type NewTitle = Title where not unicode.trim(it).is_empty(), "must have 1 to 200 characters"
+
 pub data NewTest is Json {
-  title: Title,
+  title: NewTitle,
   description: Description = "",
   unit: Unit = "",
   plans: NewPlans = NewPlans {},
