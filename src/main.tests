@@ -980,6 +980,29 @@ test "a key keeps little and no text, and a retry under it does nothing" (writes
   })
 }
 
+test "two creations under one key at once make one test, and get the same reply" with scenarios {
+  with_server(() => {
+    ann = with_key(sign_up("ann"), "k")
+    replies = simulate(only: [], () => tasks.map_index(2, _ => ann.post("/tests", acme)))
+    expect replies.all(reply => reply.status() == 201 and reply.body == replies[0].body)
+    expect ann.get("/tests").int_at("tests.size") == 1
+  })
+}
+
+test "of two deletions that race a close, one succeeds, and nothing is left" with scenarios {
+  with_server(() => {
+    ann = sign_up("ann")
+    (path, _) = create_answered_test(ann, 1)
+    statuses = simulate(only: [], () => tasks.map_index(3, i => {
+      if i < 2 { ann.delete(path).status() } else { ann.post("{path}/close", "").status() }
+    }))
+
+    expect statuses[..2].sorted() == [204, 404] and statuses[2] is 200 | 404
+    wait(1s)
+    expect rows_of_tests() == []
+  })
+}
+
 fn link_for(founder: TestClient, path: Str, name: Str, new_token: Bool? = none) -> Text {
   post_invitation(founder, path, name, new_token).text_at("link")
 }
