@@ -1,7 +1,9 @@
 # Notes
 
 ## Open questions
-None.
+- Rules 18 and 19 clash for a key that an earlier release saved, since it holds the whole reply and
+  the store can't drop that but keep the key. Rule 19 wins, so on the day after the upgrade a
+  deleted text can stay for up to an hour more. Is that all right?
 
 ## Rules that must always hold
 1. The founders learn nothing about my answer until the test closes, and nobody else ever does.
@@ -30,8 +32,8 @@ None.
     once.
 17. We can delete a test however full the server is. Once we're told that it's deleted, nobody can
     see or answer it, even after a crash, and no other test changes.
-18. A day after we delete a test or our account, none of those tests' texts or prospects' names is in
-    a running server's files.
+18. A day after we delete a test or our account, none of those tests' texts or prospects' names is
+    in a running server's files.
 19. A retry of our request under the same key, within a day, never acts twice.
 
 ## Other rules
@@ -53,8 +55,8 @@ None.
 - A prospect can replace their answer until the close, but can't read it back from the server, since
   the founders may have kept the token. So the boxes are filled in only with what that browser last
   sent and was told was saved, even if an answer from elsewhere has replaced it since.
-- Whoever uses that browser counts as that prospect, in rules 1 and 11 too. The form always says that
-  it remembers, and there's no button to forget.
+- Whoever uses that browser counts as that prospect, in rules 1 and 11 too. The form always says
+  that it remembers, and there's no button to forget.
 - A browser keeps those amounts for 31 days from that answer, even if the test closes or is deleted.
   Opening the link doesn't extend that. Amounts that come back altered, or twice, are ignored.
 - A late retry of an answer replaces a newer one. That route ignores idempotency keys, since a

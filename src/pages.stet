@@ -89,6 +89,9 @@ fn plan_card(shown: InvitationReply, plan: Plan, typed: Typed, wrong: [Plan]) ->
 const few_answers_warning = "If few people answer, or the founders send answers themselves, "
   + "the report can show roughly what you entered."
 
+const shared_browser_warning =
+  "This browser remembers your amounts, " + "and shows them to anyone who opens your link in it."
+
 // The form posts to its own address, so each tab answers for its own link.
 fn form(shown: InvitationReply, typed: Typed, wrong: [Plan], note: Str = "") -> Html {
   cards = Plan.all.map(plan => plan_card(shown, plan, typed, wrong))
@@ -99,7 +102,7 @@ fn form(shown: InvitationReply, typed: Typed, wrong: [Plan], note: Str = "") -> 
       <li>Answering again replaces your answer.</li>
       <li>The founders get only a report on everyone's answers, after the test closes.</li>
       <li>{few_answers_warning}</li>
-      <li>This browser remembers your amounts, and shows them to anyone who opens your link in it.</li>
+      <li>{shared_browser_warning}</li>
     </ul>
     <p class="card note">{note}</p>
     <form method="post" autocomplete="off">
