@@ -30,13 +30,13 @@ try:
     statuses = [call("DELETE", path, ann)[0] for _ in range(2)]
     assert statuses == [204, 404], statuses
 
-    # These take about 78% of 58 MB, where the store has no room for an idempotency key. Requests
+    # These take about 78% of 50 MB, where the store has no room for an idempotency key. Requests
     # only sometimes get it that full, so they're made with no limit.
     server = restart(server)
     bos_test, *cys_tests = (create(founder) for founder in [bo, cy, cy])
     pat, *_ = (token for path in cys_tests for token in invite_all(cy, path))
     invite_all(bo, bos_test, has_keys=True)
-    server = restart(server, STET_MEMORY="58M")
+    server = restart(server, STET_MEMORY="50M")
     assert call("PUT", "/invitation/answer", pat, LIMITS)[0] == 507
 
     reply = call("DELETE", bos_test, bo, key="one more")
