@@ -26,10 +26,35 @@ fn log_in(name: Str) -> TestClient {
 }
 
 const acme = `{"title":"Acme","grid":{"basic":[10,18],"standard":[30],"premium":[50]}}`
+const one_list = `{"title":"Acme","grid":{"basic":[10],"standard":[30],"premium":[50]}}`
+
+fn titled(title: Str) -> Text { acme.replace(`"Acme"`, json.quote(title)) }
+
+fn one_list_with(fields: Str) -> Text { one_list.replace(`"grid"`, "{fields},\"grid\"") }
+
+fn path_in(created: Reply) -> Text { "/tests/{created.text_at("id")}" }
 
 // Returns the new test's path.
-fn create_test(founder: TestClient, title: Str = "Acme") -> Text {
-  "/tests/{founder.post("/tests", acme.replace("Acme", title)).text_at("id")}"
+fn create_test(founder: TestClient, body: Str = acme) -> Text {
+  path_in(founder.post("/tests", body))
+}
+
+fn close_and_report(founder: TestClient, path: Str) -> Reply {
+  expect founder.post("{path}/close", "").status() == 200
+  founder.get("{path}/report")
+}
+
+fn expect_one_answer(report: Reply, revenue: Str) {
+  expect report.int_at("answers") == 1 and report.json_at("best.revenue") == revenue
+}
+
+fn with_key(client: TestClient, key: Str) -> TestClient {
+  client.with_header("idempotency-key", key)
+}
+
+fn crash_and_restart() {
+  kill()
+  start([])
 }
 
 data InvitationBody is json.Json { prospect: Text, new_token: Bool? }
@@ -143,7 +168,7 @@ test "the join code is in no reply, log or saved data" with scenarios {
     since = checkpoint()
     start(["JOIN_CODE={right_code}"])
     body = json.encode(JoinBody { name: "bolt", password: "bolt password", join_code: right_code })
-    retrying = anonymous().with_header("idempotency-key", "k")
+    retrying = with_key(anonymous(), "k")
     replies = [
       retrying.post("/join", body),
       retrying.post("/join", body),
@@ -164,12 +189,11 @@ test "the join code is in no reply, log or saved data" with scenarios {
 
 test "a test is created once for each idempotency key, even across a crash" with scenarios {
   with_server(() => {
-    ann = sign_up("ann").with_header("idempotency-key", "k")
+    ann = with_key(sign_up("ann"), "k")
     created = ann.post("/tests", acme)
     expect created.status() == 201 and created.text_at("title") == "Acme"
 
-    kill()
-    start([])
+    crash_and_restart()
     expect ann.post("/tests", acme).text_at("id") == created.text_at("id")
     expect anonymous().post("/tests", acme).status() == 401
   })
@@ -203,21 +227,17 @@ test "a grid needs 1 to 10 prices a plan, in whole cents, and a list that's in o
   })
 }
 
-fn post_titled(founder: TestClient, title: Str) -> Reply {
-  founder.post("/tests", acme.replace(`"Acme"`, json.quote(title)))
-}
-
 test "a title of only spaces is refused as an empty one is" with scenarios {
   with_server(() => {
     ann = sign_up("ann")
-    empty = post_titled(ann, "")
+    empty = ann.post("/tests", titled(""))
     for title in ["   ", "\t\n", "\u{3000}"] {
-      refusal = post_titled(ann, title)
+      refusal = ann.post("/tests", titled(title))
       expect refusal.status() == 400 and refusal.body == empty.body
     }
 
     expect ann.get("/tests").int_at("tests.size") == 0
-    created = post_titled(ann, " Acme ")
+    created = ann.post("/tests", titled(" Acme "))
     expect created.status() == 201 and created.text_at("title") == " Acme "
   })
 }
@@ -233,8 +253,8 @@ test "a title or a name is taken just if it has more than spaces" (padding: Padd
   with_server(() => {
     ann = sign_up("ann")
     replies = [
-      post_titled(ann, text),
-      ann.post("/tests", acme_with(basic_with("name", text))),
+      ann.post("/tests", titled(text)),
+      ann.post("/tests", one_list_with(basic_with("name", text))),
       post_invitation(ann, create_test(ann), text),
     ]
 
@@ -246,11 +266,6 @@ test "a title or a name is taken just if it has more than spaces" (padding: Padd
   })
 }
 
-// Returns a new test's body, with these fields and a grid whose only list is 10, 30 and 50.
-fn acme_with(fields: Str) -> Text {
-  acme.replace("10,18", "10").replace(`"grid"`, "{fields},\"grid\"")
-}
-
 const solo_and_firm = `"unit":"US dollars a month",`
   + `"plans":{"basic":{"name":"Solo","description":"One seat\nFive projects"},`
   + `"premium":{"name":"Firm"}}`
@@ -258,8 +273,8 @@ const solo_and_firm = `"unit":"US dollars a month",`
 test "every reply with a test's description has its unit and all three plans" with scenarios {
   with_server(() => {
     ann = sign_up("ann")
-    created = ann.post("/tests", acme_with(solo_and_firm))
-    path = "/tests/{created.text_at("id")}"
+    created = ann.post("/tests", one_list_with(solo_and_firm))
+    path = path_in(created)
     expected = `{"basic":{"name":"Solo","description":"One seat\nFive projects"},`
       + `"standard":{"name":"Standard","description":""},`
       + `"premium":{"name":"Firm","description":""}}`
@@ -297,7 +312,10 @@ test "plans need different names, and their texts have limits" with scenarios {
       `"plans":{"basic":{"name":null}}`,
     ]
 
-    for fields in refused { expect ann.post("/tests", acme_with(fields)).status() == 400 }
+    for fields in refused {
+      expect ann.post("/tests", one_list_with(fields)).status() == 400
+    }
+
     expect ann.get("/tests").int_at("tests.size") == 0
 
     accepted = [
@@ -308,7 +326,9 @@ test "plans need different names, and their texts have limits" with scenarios {
       `"plans":{}`,
     ]
 
-    for fields in accepted { expect ann.post("/tests", acme_with(fields)).status() == 201 }
+    for fields in accepted {
+      expect ann.post("/tests", one_list_with(fields)).status() == 201
+    }
   })
 }
 
@@ -364,17 +384,11 @@ test "a closed test takes no more answers or invitations, even after a crash" wi
       expect ann.post("{path}/close", "").text_at("status") == "closed"
     }
 
-    kill()
-    start([])
+    crash_and_restart()
     expect pat.get("/invitation").text_at("status") == "closed"
     expect answer(pat, "1", "2", "3").text_at("error") == "test_closed"
     expect ann.post("{path}/invitations", `{"prospect":"x"}`).text_at("error") == "test_closed"
   })
-}
-
-fn close_and_report(founder: TestClient, path: Str) -> Reply {
-  expect founder.post("{path}/close", "").status() == 200
-  founder.get("{path}/report")
 }
 
 test "the report comes once the test closes, and stays the same" with scenarios {
@@ -408,8 +422,7 @@ test "the report comes once the test closes, and stays the same" with scenarios 
     expect report.json_at("best.stability.revenue_high") == "100.00"
     expect sign_up("bo").get("{path}/report").status() == 404
 
-    kill()
-    start([])
+    crash_and_restart()
     expect ann.get("{path}/report").body == report.body
   })
 }
@@ -418,7 +431,7 @@ test "a price that earns as much as the best one is reported as undecided" with 
   with_server(() => {
     ann = sign_up("ann")
     new_test = `{"title":"Acme","grid":{"basic":[10],"standard":[30],"premium":[50,90]}}`
-    path = "/tests/{ann.post("/tests", new_test).text_at("id")}"
+    path = create_test(ann, new_test)
     _ = answer(invite(ann, path, "pat"), "10", "10", "10")
     _ = answer(invite(ann, path, "quinn"), "10", "35", "40")
 
@@ -445,20 +458,14 @@ test "a prospect counts once, by their last answer, however many tokens they get
     _ = answer(invite(ann, path, "pat"), "10", "0", "0")
     _ = answer(invite(ann, path, "PAT", new_token: true), "0", "30", "0")
     _ = invite(ann, path, "Pat", new_token: true)
-    report = close_and_report(ann, path)
-    expect report.int_at("answers") == 1 and report.json_at("best.revenue") == "30.00"
+    expect_one_answer(close_and_report(ann, path), "30.00")
   })
-}
-
-// Returns the path of a new test whose only list is 10, 30 and 50.
-fn create_one_list_test(founder: TestClient) -> Text {
-  "/tests/{founder.post("/tests", acme.replace("10,18", "10")).text_at("id")}"
 }
 
 test "a second prospect with the same name is refused, and counts under another" with scenarios {
   with_server(() => {
     ann = sign_up("ann")
-    path = create_one_list_test(ann)
+    path = create_test(ann, one_list)
     first = invite(ann, path, "Alex Smith")
     expect answer(first, "0", "0", "60").status() == 204
 
@@ -476,7 +483,7 @@ test "a second prospect with the same name is refused, and counts under another"
 test "a name gets a new token only if that's asked for, and keeps its answer" with scenarios {
   with_server(() => {
     ann = sign_up("ann")
-    path = create_one_list_test(ann)
+    path = create_test(ann, one_list)
     invited = ["Pat", "Quinn"].map(name => (name, invite(ann, path, name)))
     expect answer(invited[0].1, "0", "0", "60").status() == 204
 
@@ -491,8 +498,7 @@ test "a name gets a new token only if that's asked for, and keeps its answer" wi
       expect old_token.get("/invitation").status() == 401
     }
 
-    report = close_and_report(ann, path)
-    expect report.int_at("answers") == 1 and report.json_at("best.revenue") == "50.00"
+    expect_one_answer(close_and_report(ann, path), "50.00")
   })
 }
 
@@ -599,10 +605,7 @@ test "each report is on the last accepted answer of each of its test's prospects
 
           model[slot] = ModelTest { path: create_test(owners[slot]) }
         }
-        :crash => {
-          kill()
-          start([])
-        }
+        :crash => crash_and_restart()
       }
     }
 
@@ -704,7 +707,7 @@ test "until it closes, nobody can tell who has answered, how often or what" with
       _ = close_and_report(ann, earlier)
       (pat, quinn, rae) =
         (invite(ann, path, "pat"), invite(ann, path, "quinn"), invite(ann, path, "rae"))
-      pat_with_key = pat.with_header("idempotency-key", "k")
+      pat_with_key = with_key(pat, "k")
       _ = answer(quinn, "1", "2", "3")
       _ = worlds.secretly(owner: witness, outsiders: [ann, pat, quinn, anonymous()], () => {
         for prospect in [pat_with_key, quinn, rae, rae] {
@@ -797,11 +800,7 @@ test "a token that has ended is at once no better than a made-up one" (
       :founder_left => expect ann.delete("/me").status() == 204
     }
 
-    if crashes {
-      kill()
-      start([])
-    }
-
+    if crashes { crash_and_restart() }
     if is_disk_full { set_disk_fault(:full) }
     stranger = as_user("stranger").with_header("authorization", "Bearer invite_{"0".repeat(32)}")
     expect pat.get("/invitation").body == stranger.get("/invitation").body
@@ -825,7 +824,7 @@ test "an answer that races the test's deletion is accepted or cleanly refused" w
 
 // Returns the path of a new test, and its prospects, who have all answered.
 fn create_answered_test(founder: TestClient, size: Int) -> (Text, List<TestClient>) {
-  path = create_one_list_test(founder)
+  path = create_test(founder, one_list)
   invited = List.filled_by(size, i => invite(founder, path, "prospect {i}"))
   for prospect in invited { expect answer(prospect, "10", "20", "30").status() == 204 }
   (path, invited)
@@ -885,16 +884,12 @@ test "whatever fails, a test is either whole or deleted, and stays deleted once 
   })
 }
 
-fn with_key(founder: TestClient, key: Str) -> TestClient {
-  founder.with_header("idempotency-key", key)
-}
-
 test "a day after a test is deleted, its title and its prospect's name are in no file"
     with scenarios {
   (is_deleted_at_once, deletes_account) = (each(false, true), each(false, true))
   with_server(() => {
     ann = sign_up("ann")
-    okapi = acme.replace("Acme", "Okapi")
+    okapi = titled("Okapi")
     created = with_key(ann, "k1").post("/tests", okapi)
     if not is_deleted_at_once {
       wait(23h)
@@ -903,7 +898,7 @@ test "a day after a test is deleted, its title and its prospect's name are in no
       expect ann.get("/tests").int_at("tests.size") == 1
     }
 
-    path = "/tests/{created.text_at("id")}"
+    path = path_in(created)
     quagga = invite(with_key(ann, "k2"), path, "quagga@example.com")
     if not is_deleted_at_once { expect answer(quagga, "10", "20", "30").status() == 204 }
     for text in ["Okapi", "quagga"] { expect count_files_containing(text) > 0 }
@@ -931,7 +926,7 @@ fn Write.request(self, founder: TestClient, paths: [Text]) -> scenarios.Call {
     :create => {
       fields =
         "\"description\":\"{mark.repeat(800)}\",\"unit\":\"{mark}\",{basic_with("name", mark)}"
-      founder.new_request("POST", "/tests", acme_with(fields).replace("Acme", mark))
+      founder.new_request("POST", "/tests", one_list_with(fields).replace("Acme", mark))
     }
     :invite(slot, name, new_token) => {
       body = json.encode(InvitationBody { prospect: "{mark} {name}", new_token })
@@ -950,13 +945,12 @@ test "a key keeps little and no text, and a retry under it does nothing" (writes
     for i, write in List.filled(3, Write.create) + writes {
       request = write.request(with_key(ann, "key {i}"), paths)
       reply = request.send()
-      if write is :create { paths.push("/tests/{reply.text_at("id")}") }
+      if write is :create { paths.push(path_in(reply)) }
       if reply.status() < 300 { done.push((write, request, reply)) }
     }
 
     // Texts are kept only in the rows that a deletion removes.
-    kill()
-    start([])
+    crash_and_restart()
     wait(1s)
     for row in stored_rows().filter(row => row.table != "tests" and row.table != "invitations") {
       expect not row.key.contains(mark) and not row.value.contains(mark)
@@ -1009,14 +1003,10 @@ fn link_for(founder: TestClient, path: Str, name: Str, new_token: Bool? = none) 
 
 fn open_link(link: Str) -> Page { read_page(anonymous().get(link)) }
 
-fn create_test_from(founder: TestClient, body: Str) -> Text {
-  "/tests/{founder.post("/tests", body).text_at("id")}"
-}
-
 test "a link shows the plans with empty boxes, and no price or prospect's name" with scenarios {
   with_server(() => {
     ann = sign_up("ann")
-    invited = post_invitation(ann, create_test_from(ann, acme_with(solo_and_firm)), "Pat (stingy)")
+    invited = post_invitation(ann, create_test(ann, one_list_with(solo_and_firm)), "Pat (stingy)")
     expect invited.text_at("link") == "/answer/{invited.text_at("token")}"
 
     var from_webmail = anonymous().with_cookies()
@@ -1043,7 +1033,7 @@ test "whatever the founders write is shown as text" with scenarios {
     (title, name) = ("<script>alert(1)</script>", `"><b>R&D`)
     description = `<img src="https://acme.example/seen">`
     fields = "\"description\":{json.quote(description)},\"unit\":{json.quote(name)},{basic_with("name", name)}"
-    link = link_for(ann, create_test_from(ann, acme_with(fields).replace("Acme", title)), "pat")
+    link = link_for(ann, create_test(ann, one_list_with(fields).replace("Acme", title)), "pat")
 
     reply = anonymous().get(link)
     page = read_page(reply)
@@ -1065,7 +1055,7 @@ test "whatever the founders write is shown as text" with scenarios {
 test "each kind of line break starts a new line on the page" with scenarios {
   with_server(() => {
     ann = sign_up("ann")
-    path = create_test_from(ann, acme_with(basic_with("description", "a\r\nb\rc\u{2028}d\n\ne")))
+    path = create_test(ann, one_list_with(basic_with("description", "a\r\nb\rc\u{2028}d\n\ne")))
     expect open_link(link_for(ann, path, "pat")).text.contains("a\nb\nc\nd\n\ne")
   })
 }
@@ -1155,7 +1145,7 @@ test "links in two tabs each answer for their own invitation" with scenarios {
 test "a wrong amount gets a message beside its box, and nothing is saved" with scenarios {
   with_server(() => {
     ann = sign_up("ann")
-    path = create_test_from(ann, acme.replace("10,18", "19.99,20"))
+    path = create_test(ann, acme.replace("10,18", "19.99,20"))
     link = link_for(ann, path, "pat")
     expect answer(holder_of(link), "0", "0", "60").status() == 204
     expect says_saved(send_form(link, "19.99", "0", "0"))
@@ -1177,7 +1167,7 @@ test "a wrong amount gets a message beside its box, and nothing is saved" with s
     )
 
     report = close_and_report(ann, path)
-    expect report.int_at("answers") == 1 and report.json_at("best.revenue") == "19.99"
+    expect_one_answer(report, "19.99")
     expect report.json_at("best.prices.basic") == "19.99"
   })
 }
@@ -1191,19 +1181,18 @@ fn holder_of(link: Str) -> TestClient {
 test "an answer by the API replaces one from the page" with scenarios {
   with_server(() => {
     ann = sign_up("ann")
-    path = create_one_list_test(ann)
+    path = create_test(ann, one_list)
     link = link_for(ann, path, "pat")
     expect says_saved(send_form(link, "10", "0", "0"))
     expect answer(holder_of(link), "0", "30", "0").status() == 204
-    report = close_and_report(ann, path)
-    expect report.int_at("answers") == 1 and report.json_at("best.revenue") == "30.00"
+    expect_one_answer(close_and_report(ann, path), "30.00")
   })
 }
 
 test "a form that's sent after the close isn't saved" with scenarios {
   with_server(() => {
     ann = sign_up("ann")
-    path = create_one_list_test(ann)
+    path = create_test(ann, one_list)
     link = link_for(ann, path, "pat")
     _ = close_and_report(ann, path)
     for basic in ["10", "ten"] {
@@ -1217,13 +1206,12 @@ test "a form that's sent after the close isn't saved" with scenarios {
 test "a form whose token has ended isn't saved" with scenarios {
   with_server(() => {
     ann = sign_up("ann")
-    path = create_one_list_test(ann)
+    path = create_test(ann, one_list)
     link = link_for(ann, path, "pat")
     expect says_saved(send_form(link, "0", "0", "60"))
     expect open_link(link_for(ann, path, "pat", new_token: true)).boxes.size == 3
     expect_not_saved(send_form(link, "10", "0", "0"), "This link doesn't work")
-    report = close_and_report(ann, path)
-    expect report.int_at("answers") == 1 and report.json_at("best.revenue") == "50.00"
+    expect_one_answer(close_and_report(ann, path), "50.00")
   })
 }
 
@@ -1250,15 +1238,14 @@ test "a link shows nothing of an answer, and is in no log or saved data" with sc
   with_server(() => {
     since = checkpoint()
     ann = sign_up("ann")
-    path = create_one_list_test(ann)
-    sent =
-      ["pat", "quinn"].map(name => link_for(ann.with_header("idempotency-key", name), path, name))
-    repeat = post_invitation(ann.with_header("idempotency-key", "pat"), path, "pat")
+    path = create_test(ann, one_list)
+    sent = ["pat", "quinn"].map(name => link_for(with_key(ann, name), path, name))
+    repeat = post_invitation(with_key(ann, "pat"), path, "pat")
     expect_refusal(repeat, 409, "already_done")
     expect not repeat.contains("invite_")
 
     unanswered = anonymous().get(sent[0]).body
-    retrying = anonymous().with_header("idempotency-key", "k")
+    retrying = with_key(anonymous(), "k")
     expect says_saved(retrying.post(sent[0], form_body("12.34", "56.78", "90.12"), :form))
     for link in sent {
       for _ in 0..6 { expect anonymous().get(link).body == unanswered }
@@ -1276,8 +1263,7 @@ test "a link shows nothing of an answer, and is in no log or saved data" with sc
     expect_not_saved(send_form(sent[1], "1", "2", "3"), "no room")
     set_disk_fault(:ok)
 
-    report = close_and_report(ann, path)
-    expect report.int_at("answers") == 1 and report.json_at("best.revenue") == "50.00"
+    expect_one_answer(close_and_report(ann, path), "50.00")
     expect ann.delete(path).status() == 204
     expect_not_saved(send_form(sent[0], "1", "2", "3"), "This link doesn't work")
 
@@ -1317,8 +1303,7 @@ test "whatever fails, the page is never wrong about whether an answer was saved"
     link = link_for(ann, path, "pat")
     reply = simulate(() => send_form(link, "10", "0", "0"))
 
-    kill()
-    start([])
+    crash_and_restart()
     answers = close_and_report(ann, path).int_at("answers")
     if reply.end is not :status(_) { return }  // A crash leaves no page to read.
     if says_saved(reply) { expect answers == 1 }
@@ -1345,15 +1330,11 @@ fn amounts_in(reply: Reply) -> List<Text> {
 
 fn form_of(amounts: [Text]) -> Text { form_body(amounts[0], amounts[1], amounts[2]) }
 
-fn expect_one_answer(report: Reply, revenue: Str) {
-  expect report.int_at("answers") == 1 and report.json_at("best.revenue") == revenue
-}
-
 test "the form warns that the report can show a prospect's amounts, as it does" with scenarios {
   with_server(() => {
     ann = sign_up("ann")
     new_test = `{"title":"Acme","grid":{"basic":[30,40],"standard":[50,60],"premium":[80,90]}}`
-    path = create_test_from(ann, new_test)
+    path = create_test(ann, new_test)
     link = link_for(ann, path, "pat")
     expect open_link(link).text.contains(few_people)
     expect says_saved(send_form(link, "33", "57", "84"))
@@ -1364,7 +1345,7 @@ test "the form warns that the report can show a prospect's amounts, as it does" 
 test "a link is filled in once its prospect has answered in that browser" with scenarios {
   with_server(() => {
     ann = sign_up("ann")
-    link = link_for(ann, create_one_list_test(ann), "pat")
+    link = link_for(ann, create_test(ann, one_list), "pat")
     var pat = new_browser()
     expect amounts_in(pat.get(link)) == ["", "", ""]
     expect says_saved(pat.post(link, form_body("19.99", " 030.5 ", "0")))
@@ -1378,7 +1359,7 @@ test "a link is filled in once its prospect has answered in that browser" with s
 test "a prospect can change one box and leave the others" with scenarios {
   with_server(() => {
     ann = sign_up("ann")
-    path = create_one_list_test(ann)
+    path = create_test(ann, one_list)
     link = link_for(ann, path, "pat")
     var pat = new_browser()
     expect says_saved(pat.post(link, form_body("10", "0", "0")))
@@ -1392,7 +1373,7 @@ test "a prospect can change one box and leave the others" with scenarios {
 test "a refused form isn't filled in later" with scenarios {
   with_server(() => {
     ann = sign_up("ann")
-    path = create_one_list_test(ann)
+    path = create_test(ann, one_list)
     link = link_for(ann, path, "pat")
     var pat = new_browser()
     expect says_saved(pat.post(link, form_body("12", "0", "0")))
@@ -1413,7 +1394,7 @@ test "a refused form isn't filled in later" with scenarios {
 test "each link is filled in with its own amounts" with scenarios {
   with_server(() => {
     ann = sign_up("ann")
-    sent = List.filled_by(3, _ => link_for(ann, create_one_list_test(ann), "pat"))
+    sent = List.filled_by(3, _ => link_for(ann, create_test(ann, one_list), "pat"))
     var pat = new_browser()
     expect says_saved(pat.post(sent[0], form_body("1", "2", "3")))
     expect says_saved(pat.post(sent[1], form_body("1000000", "0.05", "6")))
@@ -1426,12 +1407,11 @@ test "each link is filled in with its own amounts" with scenarios {
 test "the amounts outlast a restart, and 30 days from the last answer" with scenarios {
   with_server(() => {
     ann = sign_up("ann")
-    path = create_one_list_test(ann)
+    path = create_test(ann, one_list)
     link = link_for(ann, path, "pat")
     var pat = new_browser()
     expect says_saved(pat.post(link, form_body("12.34", "56.78", "90.12")))
-    kill()
-    start([])
+    crash_and_restart()
     wait(day * 29)
     shown = amounts_in(pat.get_cross_site(link))
     expect shown == ["12.34", "56.78", "90.12"]
@@ -1446,7 +1426,7 @@ test "the amounts outlast a restart, and 30 days from the last answer" with scen
 test "a closed or deleted test's link shows none of the amounts" with scenarios {
   with_server(() => {
     ann = sign_up("ann")
-    path = create_one_list_test(ann)
+    path = create_test(ann, one_list)
     link = link_for(ann, path, "pat")
     var pat = new_browser()
     expect says_saved(pat.post(link, form_body("12.34", "56.78", "90.12")))
@@ -1568,7 +1548,7 @@ test "each browser is shown what it last sent for that invitation" (visits: Visi
 test "an untouched form saves what it shows, even if the answer was replaced" with scenarios {
   with_server(() => {
     ann = sign_up("ann")
-    path = create_one_list_test(ann)
+    path = create_test(ann, one_list)
     link = link_for(ann, path, "pat")
     var pat = new_browser()
     expect says_saved(pat.post(link, form_body("0", "30", "0")))
@@ -1583,7 +1563,7 @@ test "a browser's old amounts come with a warning that they may replace a newer 
     with scenarios {
   with_server(() => {
     ann = sign_up("ann")
-    path = create_one_list_test(ann)
+    path = create_test(ann, one_list)
     link = link_for(ann, path, "pat")
     var laptop = new_browser(), phone = new_browser()
     at_first = read_page(laptop.get(link)).text
@@ -1628,8 +1608,7 @@ test "whatever fails, the boxes hold the last amounts that were said to be saved
     expect says_saved(pat.post(link, form_body("1", "2", "3")))
     reply = simulate(() => pat.post(link, form_body("4", "5", "6")))
 
-    kill()
-    start([])
+    crash_and_restart()
     expected = if says_saved(reply) { "4.00 5.00 6.00" } else { "1.00 2.00 3.00" }
     expect amounts_in(pat.get(link)).join(" ") == expected
   })
@@ -1639,13 +1618,13 @@ test "whatever fails, the boxes hold the last amounts that were said to be saved
 // that route one here.
 fn set_up_customer(name: Str) -> Customer {
   (owner, spare) = (sign_up(name), log_in(name))
-  open = create_test(owner, name)
+  open = create_test(owner, titled(name))
   _ = invite(owner, open, "{name}-prospect", new_token: false)
   prospect = invite(owner, open, "{name}-prospect", new_token: true)
   _ = answer(prospect, "18", "25", "55")
   _ = owner.post(link_for(owner, open, "{name}-browser"), form_body("18", "25", "55"), :form)
 
-  closed = create_test(owner, name)
+  closed = create_test(owner, titled(name))
   _ = answer(invite(owner, closed, "{name}-earlier"), "10", "0", "0")
   _ = close_and_report(owner, closed)
   Customer {
