@@ -63,28 +63,53 @@ fn post_invitation(founder: TestClient, path: Str, name: Str, new_token: Bool? =
   founder.post("{path}/invitations", json.encode(InvitationBody { prospect: name, new_token }))
 }
 
-fn invite(founder: TestClient, path: Str, name: Str, new_token: Bool? = none) -> TestClient {
-  reply = post_invitation(founder, path, name, new_token)
-  expect reply.status() == 201
-  as_user(name).with_header("authorization", "Bearer {reply.text_at("token")}")
+// Whoever holds one invitation. Their `client` sends its token with every request.
+data Prospect { token: Text, link: Text, client: TestClient }
+
+fn Prospect.new(name: Str, token: Str, link: Str) -> Prospect {
+  Prospect { token, link, client: as_user(name).with_header("authorization", "Bearer {token}") }
 }
 
-fn expect_refusal(reply: Reply, status: Int, code: Str) {
-  expect reply.status() == status and reply.text_at("error") == code
+fn prospect_in(invited: Reply) -> Prospect {
+  expect invited.status() == 201
+  Prospect(invited.text_at("prospect"), invited.text_at("token"), invited.text_at("link"))
 }
 
-fn answer(prospect: TestClient, basic: Str, standard: Str, premium: Str) -> Reply {
-  prospect.put(
+fn invite(founder: TestClient, path: Str, name: Str, new_token: Bool? = none) -> Prospect {
+  prospect_in(post_invitation(founder, path, name, new_token))
+}
+
+fn made_up_prospect() -> Prospect {
+  token = "invite_{"0".repeat(32)}"
+  Prospect("stranger", token, "/answer/{token}")
+}
+
+fn Prospect.under_key(self, key: Str) -> Prospect {
+  Prospect { ..self, client: with_key(@client, key) }
+}
+
+fn Prospect.get_invitation(self) -> Reply { @client.get("/invitation") }
+
+fn Prospect.answer(self, basic: Str, standard: Str, premium: Str) -> Reply {
+  @client.put(
     "/invitation/answer",
     "\{\"basic\":{basic},\"standard\":{standard},\"premium\":{premium}}",
   )
 }
 
-// Opens the link that goes with this prospect's token, and sends its form.
-fn answer_on_page(prospect: TestClient, basic: Str, standard: Str, premium: Str) -> Reply {
-  link = "/answer/{prospect.headers[0].1.trim_prefix("Bearer ")}"
-  _ = prospect.get(link)
-  prospect.post(link, form_body(basic, standard, premium), :form)
+fn form_body(basic: Str, standard: Str, premium: Str) -> Text {
+  "basic={basic.percent_encode()}&standard={standard.percent_encode()}"
+    + "&premium={premium.percent_encode()}"
+}
+
+// Opens their link, and sends its form.
+fn Prospect.answer_on_page(self, basic: Str, standard: Str, premium: Str) -> Reply {
+  _ = @client.get(@link)
+  @client.post(@link, form_body(basic, standard, premium), :form)
+}
+
+fn expect_refusal(reply: Reply, status: Int, code: Str) {
+  expect reply.status() == status and reply.text_at("error") == code
 }
 
 const right_code = "correct horse battery"
@@ -279,7 +304,7 @@ test "every reply with a test's description has its unit and all three plans" wi
       + `"standard":{"name":"Standard","description":""},`
       + `"premium":{"name":"Firm","description":""}}`
 
-    invitation = invite(ann, path, "pat").get("/invitation")
+    invitation = invite(ann, path, "pat").get_invitation()
     for reply in [created, ann.get(path), invitation, ann.post("{path}/close", "")] {
       expect reply.text_at("unit") == "US dollars a month" and reply.json_at("plans") == expected
     }
@@ -337,9 +362,9 @@ test "an invitation shows the test without its grid, and opens nothing else" wit
     ann = sign_up("ann")
     path = create_test(ann)
     pat = invite(ann, path, "pat")
-    expect pat.get("/invitation").text_at("title") == "Acme"
-    expect not pat.get("/invitation").contains("grid")
-    expect pat.get(path).status() == 401 and pat.post("/tests", acme).status() == 401
+    expect pat.get_invitation().text_at("title") == "Acme"
+    expect not pat.get_invitation().contains("grid")
+    expect pat.client.get(path).status() == 401 and pat.client.post("/tests", acme).status() == 401
     expect ann.get("/invitation").status() == 401
     expect sign_up("bo").post("{path}/invitations", `{"prospect":"x"}`).status() == 404
     expect ann.post("{path}/invitations", `{"prospect":" "}`).status() == 400
@@ -352,11 +377,11 @@ test "a token ends when its name gets a new one, or its test is deleted" with sc
     (path, other_path) = (create_test(ann), create_test(ann))
     (first, elsewhere) = (invite(ann, path, "pat"), invite(ann, other_path, "pat"))
     second = invite(ann, path, " Pat", new_token: true)
-    expect first.get("/invitation").status() == 401 and second.get("/invitation").status() == 200
+    expect first.get_invitation().status() == 401 and second.get_invitation().status() == 200
 
     expect ann.delete(path).status() == 204
-    expect second.get("/invitation").status() == 401
-    expect elsewhere.get("/invitation").status() == 200
+    expect second.get_invitation().status() == 401
+    expect elsewhere.get_invitation().status() == 200
   })
 }
 
@@ -365,11 +390,11 @@ test "an answer needs all three limits, in whole cents" with scenarios {
     ann = sign_up("ann")
     pat = invite(ann, create_test(ann), "pat")
     for bad in ["-0.01", "1.005", "1000000.01", "null", "1e30"] {
-      expect answer(pat, "1", bad, "3").status() == 400
+      expect pat.answer("1", bad, "3").status() == 400
     }
 
-    expect pat.put("/invitation/answer", `{"basic":1,"standard":2}`).status() == 400
-    expect answer(pat, "1000000", "0", "0.01").status() == 204
+    expect pat.client.put("/invitation/answer", `{"basic":1,"standard":2}`).status() == 400
+    expect pat.answer("1000000", "0", "0.01").status() == 204
   })
 }
 
@@ -379,14 +404,14 @@ test "a closed test takes no more answers or invitations, even after a crash" wi
     path = create_test(ann)
     pat = invite(ann, path, "pat")
     expect sign_up("bo").post("{path}/close", "").status() == 404
-    expect answer(pat, "1", "2", "3").status() == 204
+    expect pat.answer("1", "2", "3").status() == 204
     for _ in 0..2 {
       expect ann.post("{path}/close", "").text_at("status") == "closed"
     }
 
     crash_and_restart()
-    expect pat.get("/invitation").text_at("status") == "closed"
-    expect answer(pat, "1", "2", "3").text_at("error") == "test_closed"
+    expect pat.get_invitation().text_at("status") == "closed"
+    expect pat.answer("1", "2", "3").text_at("error") == "test_closed"
     expect ann.post("{path}/invitations", `{"prospect":"x"}`).text_at("error") == "test_closed"
   })
 }
@@ -395,9 +420,9 @@ test "the report comes once the test closes, and stays the same" with scenarios 
   with_server(() => {
     ann = sign_up("ann")
     (path, other_path) = (create_test(ann), create_test(ann))
-    _ = answer(invite(ann, path, "pat"), "10", "10", "10")
-    _ = answer(invite(ann, path, "quinn"), "18", "25", "55")
-    _ = answer(invite(ann, other_path, "pat"), "99", "99", "99")
+    _ = invite(ann, path, "pat").answer("10", "10", "10")
+    _ = invite(ann, path, "quinn").answer("18", "25", "55")
+    _ = invite(ann, other_path, "pat").answer("99", "99", "99")
     _ = invite(ann, path, "silent")
     expect ann.get("{path}/report").text_at("error") == "test_open"
 
@@ -432,8 +457,8 @@ test "a price that earns as much as the best one is reported as undecided" with 
     ann = sign_up("ann")
     new_test = `{"title":"Acme","grid":{"basic":[10],"standard":[30],"premium":[50,90]}}`
     path = create_test(ann, new_test)
-    _ = answer(invite(ann, path, "pat"), "10", "10", "10")
-    _ = answer(invite(ann, path, "quinn"), "10", "35", "40")
+    _ = invite(ann, path, "pat").answer("10", "10", "10")
+    _ = invite(ann, path, "quinn").answer("10", "35", "40")
 
     report = close_and_report(ann, path)
     expect report.json_at("best.prices") == `{"basic":10.00,"standard":30.00,"premium":50.00}`
@@ -455,8 +480,8 @@ test "a prospect counts once, by their last answer, however many tokens they get
   with_server(() => {
     ann = sign_up("ann")
     path = create_test(ann)
-    _ = answer(invite(ann, path, "pat"), "10", "0", "0")
-    _ = answer(invite(ann, path, "PAT", new_token: true), "0", "30", "0")
+    _ = invite(ann, path, "pat").answer("10", "0", "0")
+    _ = invite(ann, path, "PAT", new_token: true).answer("0", "30", "0")
     _ = invite(ann, path, "Pat", new_token: true)
     expect_one_answer(close_and_report(ann, path), "30.00")
   })
@@ -467,14 +492,14 @@ test "a second prospect with the same name is refused, and counts under another"
     ann = sign_up("ann")
     path = create_test(ann, one_list)
     first = invite(ann, path, "Alex Smith")
-    expect answer(first, "0", "0", "60").status() == 204
+    expect first.answer("0", "0", "60").status() == 204
 
     refusal = post_invitation(ann, path, " alex smith")
     expect_refusal(refusal, 409, "already_invited")
     expect not refusal.contains("invite_")
-    expect first.get("/invitation").status() == 200
+    expect first.get_invitation().status() == 200
 
-    expect answer(invite(ann, path, "Alex Smith 2"), "10", "0", "0").status() == 204
+    expect invite(ann, path, "Alex Smith 2").answer("10", "0", "0").status() == 204
     report = close_and_report(ann, path)
     expect report.int_at("answers") == 2 and report.json_at("best.revenue") == "60.00"
   })
@@ -485,17 +510,17 @@ test "a name gets a new token only if that's asked for, and keeps its answer" wi
     ann = sign_up("ann")
     path = create_test(ann, one_list)
     invited = ["Pat", "Quinn"].map(name => (name, invite(ann, path, name)))
-    expect answer(invited[0].1, "0", "0", "60").status() == 204
+    expect invited[0].1.answer("0", "0", "60").status() == 204
 
     refusal = post_invitation(ann, path, "Pat")
     expect_refusal(refusal, 409, "already_invited")
     for (name, old_token) in invited {
       expect post_invitation(ann, path, name).body == refusal.body
       expect post_invitation(ann, path, name, new_token: false).body == refusal.body
-      expect old_token.get("/invitation").status() == 200
+      expect old_token.get_invitation().status() == 200
 
-      expect invite(ann, path, name, new_token: true).get("/invitation").status() == 200
-      expect old_token.get("/invitation").status() == 401
+      expect invite(ann, path, name, new_token: true).get_invitation().status() == 200
+      expect old_token.get_invitation().status() == 401
     }
 
     expect_one_answer(close_and_report(ann, path), "50.00")
@@ -535,7 +560,7 @@ fn price(dollars: Dollars) -> Price { Money.units(dollars * 100) }
 type ModelTest {
   path: Text,
   is_open: Bool = true,
-  invited: Map<Name, TestClient> = Map(),
+  invited: Map<Name, Prospect> = Map(),
   answers: Map<Name, Limits> = Map(),
 }
 
@@ -573,10 +598,10 @@ test "each report is on the last accepted answer of each of its test's prospects
       match action {
         :answer(slot, name, said, on_page) => if model[slot].invited.get(name) is some(prospect) {
           if on_page {
-            reply = answer_on_page(prospect, "{said[0]}", "{said[1]}", "{said[2]}")
+            reply = prospect.answer_on_page("{said[0]}", "{said[1]}", "{said[2]}")
             expect says_saved(reply) == model[slot].is_open
           } else {
-            status = answer(prospect, "{said[0]}", "{said[1]}", "{said[2]}").status()
+            status = prospect.answer("{said[0]}", "{said[1]}", "{said[2]}").status()
             expect status == if model[slot].is_open { 204 } else { 409 }
           }
 
@@ -600,7 +625,7 @@ test "each report is on the last accepted answer of each of its test's prospects
         :start_over(slot) => {
           expect owners[slot].delete(model[slot].path).status() == 204
           for _, prospect in model[slot].invited {
-            expect answer(prospect, "1", "2", "3").status() == 401
+            expect prospect.answer("1", "2", "3").status() == 401
           }
 
           model[slot] = ModelTest { path: create_test(owners[slot]) }
@@ -624,7 +649,7 @@ test "an answer that races the close is counted just if it was accepted" with sc
     path = create_test(ann)
     invited = ["pat", "quinn"].map(name => invite(ann, path, name))
     replies = simulate(only: [], () => tasks.map_index(3, i => {
-      if i < 2 { answer(invited[i], "10", "0", "0") } else { close_and_report(ann, path) }
+      if i < 2 { invited[i].answer("10", "0", "0") } else { close_and_report(ann, path) }
     }))
 
     expect replies[..2].all(reply => reply.status() is 204 | 409)
@@ -639,8 +664,7 @@ test "of two invitations to one name at once, one is refused" with scenarios {
     path = create_test(ann)
     replies = simulate(only: [], () => tasks.map_index(2, _ => post_invitation(ann, path, "pat")))
     by_status = replies.sorted_by(reply => reply.status())
-    pat = as_user("pat").with_header("authorization", "Bearer {by_status[0].text_at("token")}")
-    expect pat.get("/invitation").status() == 200
+    expect prospect_in(by_status[0]).get_invitation().status() == 200
     expect_refusal(by_status[1], 409, "already_invited")
   })
 }
@@ -652,7 +676,7 @@ test "two new tokens for one name at once leave one that works" with scenarios {
     _ = invite(ann, path, "pat")
     invited =
       simulate(only: [], () => tasks.map_index(2, _ => invite(ann, path, "pat", new_token: true)))
-    expect invited.map(pat => pat.get("/invitation").status()).sorted() == [200, 401]
+    expect invited.map(pat => pat.get_invitation().status()).sorted() == [200, 401]
   })
 }
 
@@ -662,9 +686,9 @@ test "whatever fails, an accepted answer is kept and a retry isn't counted twice
     ann = sign_up("ann")
     path = create_test(ann)
     invited = ["pat", "quinn", "rae"].map(name => invite(ann, path, name))
-    replies = simulate(() => tasks.map_index(3, i => answer(invited[i], "10", "0", "0")))
+    replies = simulate(() => tasks.map_index(3, i => invited[i].answer("10", "0", "0")))
     for i, reply in replies {
-      if reply.end is not :status(204) { expect answer(invited[i], "10", "0", "0").status() == 204 }
+      if reply.end is not :status(204) { expect invited[i].answer("10", "0", "0").status() == 204 }
     }
 
     expect close_and_report(ann, path).int_at("answers") == 3
@@ -682,12 +706,12 @@ test "until it closes, nobody can tell that a prospect has answered" with scenar
       (ann, witness) = (sign_up("ann"), sign_up("witness"))
       path = create_test(ann)
       pat = invite(ann, path, "pat")
-      _ = worlds.secretly(owner: witness, outsiders: [ann, pat, anonymous()], () => {
-        expect answer(pat, "18", "25", "55").status() == 204
+      _ = worlds.secretly(owner: witness, outsiders: [ann, pat.client, anonymous()], () => {
+        expect pat.answer("18", "25", "55").status() == 204
         witness.post("/tests", acme)
       })
 
-      _ = answer_on_page(pat, "18", standard, "55")
+      _ = pat.answer_on_page("18", standard, "55")
     },
     except: ["POST /tests/:id/close"],
   )
@@ -703,25 +727,29 @@ test "until it closes, nobody can tell who has answered, how often or what" with
     worlds => {
       (ann, witness) = (sign_up("ann"), sign_up("witness"))
       (path, earlier) = (create_test(ann), create_test(ann))
-      _ = answer(invite(ann, earlier, "pat"), "10", "0", "0")
+      _ = invite(ann, earlier, "pat").answer("10", "0", "0")
       _ = close_and_report(ann, earlier)
       (pat, quinn, rae) =
         (invite(ann, path, "pat"), invite(ann, path, "quinn"), invite(ann, path, "rae"))
-      pat_with_key = with_key(pat, "k")
-      _ = answer(quinn, "1", "2", "3")
-      _ = worlds.secretly(owner: witness, outsiders: [ann, pat, quinn, anonymous()], () => {
-        for prospect in [pat_with_key, quinn, rae, rae] {
-          expect answer(prospect, "18", "25", "55").status() == 204
-          expect says_saved(answer_on_page(prospect, "18", "25", "55"))
-        }
+      pat_with_key = pat.under_key("k")
+      _ = quinn.answer("1", "2", "3")
+      _ = worlds.secretly(
+        owner: witness,
+        outsiders: [ann, pat.client, quinn.client, anonymous()],
+        () => {
+          for prospect in [pat_with_key, quinn, rae, rae] {
+            expect prospect.answer("18", "25", "55").status() == 204
+            expect says_saved(prospect.answer_on_page("18", "25", "55"))
+          }
 
-        witness.post("/tests", acme)
-      })
+          witness.post("/tests", acme)
+        },
+      )
 
       if uses_tokens {
-        _ = answer(quinn, "18", "25", "55")  // This guess is right in one world.
-        _ = answer(pat_with_key, "4", "5", "6")
-        _ = answer_on_page(pat_with_key, "4", "5", "6")
+        _ = quinn.answer("18", "25", "55")  // This guess is right in one world.
+        _ = pat_with_key.answer("4", "5", "6")
+        _ = pat_with_key.answer_on_page("4", "5", "6")
       }
 
       _ = post_invitation(ann, path, "rae")
@@ -736,16 +764,16 @@ test "once it closes, only its founder can tell what was answered" with scenario
     (ann, bo) = (sign_up("ann"), sign_up("bo"))
     (path, bos_path) = (create_test(ann), create_test(bo))
     (pat, quinn) = (invite(ann, path, "pat"), invite(ann, path, "quinn"))
-    _ = answer(invite(bo, bos_path, "pat"), "10", "0", "0")
+    _ = invite(bo, bos_path, "pat").answer("10", "0", "0")
     _ = close_and_report(bo, bos_path)
     _ = worlds.secretly(
       owner: ann,
-      outsiders: [bo, pat, quinn, anonymous()],
-      () => answer(pat, "18", "25", "55"),
+      outsiders: [bo, pat.client, quinn.client, anonymous()],
+      () => pat.answer("18", "25", "55"),
     )
-    _ = answer_on_page(quinn, "18", "25", "55")
+    _ = quinn.answer_on_page("18", "25", "55")
     _ = close_and_report(ann, path)
-    _ = answer_on_page(pat, "18", "25", "55")
+    _ = pat.answer_on_page("18", "25", "55")
   })
 }
 
@@ -762,10 +790,10 @@ test "a founder who leaves ends their prospects' invitations" with scenarios {
   with_server(() => {
     ann = sign_up("ann")
     pat = invite(ann, create_test(ann), "pat")
-    expect answer(pat, "1", "2", "3").status() == 204
+    expect pat.answer("1", "2", "3").status() == 204
     expect ann.delete("/me").status() == 204
     wait(1m)
-    expect pat.get("/invitation").status() == 401
+    expect pat.get_invitation().status() == 401
   })
 }
 
@@ -775,7 +803,7 @@ test "an answer isn't accepted while a departed founder's tests wait to be delet
     for _ in 0..20 { _ = create_test(ann) }
     pat = invite(ann, create_test(ann), "pat")
     expect ann.delete("/me").status() == 204
-    expect answer(pat, "1", "2", "3").status() == 401
+    expect pat.answer("1", "2", "3").status() == 401
   })
 }
 
@@ -802,10 +830,10 @@ test "a token that has ended is at once no better than a made-up one" (
 
     if crashes { crash_and_restart() }
     if is_disk_full { set_disk_fault(:full) }
-    stranger = as_user("stranger").with_header("authorization", "Bearer invite_{"0".repeat(32)}")
-    expect pat.get("/invitation").body == stranger.get("/invitation").body
-    expect answer(pat, "1", "2", "3").body == answer(stranger, "1", "2", "3").body
-    expect bos_pat.get("/invitation").status() == 200
+    stranger = made_up_prospect()
+    expect pat.get_invitation().body == stranger.get_invitation().body
+    expect pat.answer("1", "2", "3").body == stranger.answer("1", "2", "3").body
+    expect bos_pat.get_invitation().status() == 200
   })
 }
 
@@ -815,7 +843,7 @@ test "an answer that races the test's deletion is accepted or cleanly refused" w
     path = create_test(ann)
     pat = invite(ann, path, "pat")
     statuses = simulate(only: [], () => tasks.map_index(2, i => {
-      if i == 0 { ann.delete(path).status() } else { answer(pat, "1", "2", "3").status() }
+      if i == 0 { ann.delete(path).status() } else { pat.answer("1", "2", "3").status() }
     }))
 
     expect statuses == [204, 204] or statuses == [204, 401]
@@ -823,10 +851,10 @@ test "an answer that races the test's deletion is accepted or cleanly refused" w
 }
 
 // Returns the path of a new test, and its prospects, who have all answered.
-fn create_answered_test(founder: TestClient, size: Int) -> (Text, List<TestClient>) {
+fn create_answered_test(founder: TestClient, size: Int) -> (Text, List<Prospect>) {
   path = create_test(founder, one_list)
   invited = List.filled_by(size, i => invite(founder, path, "prospect {i}"))
-  for prospect in invited { expect answer(prospect, "10", "20", "30").status() == 204 }
+  for prospect in invited { expect prospect.answer("10", "20", "30").status() == 204 }
   (path, invited)
 }
 
@@ -851,8 +879,8 @@ test "a deleted test of any size ends at once, and is soon gone with nothing els
     }
 
     for prospect in invited.last_items(1) {
-      expect prospect.get("/invitation").status() == 401
-      expect answer(prospect, "1", "2", "3").status() == 401
+      expect prospect.get_invitation().status() == 401
+      expect prospect.answer("1", "2", "3").status() == 401
     }
 
     expect ann.get(path).status() == if deletes_account { 401 } else { 404 }
@@ -878,7 +906,7 @@ test "whatever fails, a test is either whole or deleted, and stays deleted once 
 
     is_deleted = ann.get(path).status() == 404
     if reply.end is :status(204) { expect is_deleted }
-    expect invited[25].get("/invitation").status() == if is_deleted { 401 } else { 200 }
+    expect invited[25].get_invitation().status() == if is_deleted { 401 } else { 200 }
     wait(1m)
     expect rows_of_tests() == if is_deleted { others } else { whole }
   })
@@ -900,7 +928,7 @@ test "a day after a test is deleted, its title and its prospect's name are in no
 
     path = path_in(created)
     quagga = invite(with_key(ann, "k2"), path, "quagga@example.com")
-    if not is_deleted_at_once { expect answer(quagga, "10", "20", "30").status() == 204 }
+    if not is_deleted_at_once { expect quagga.answer("10", "20", "30").status() == 204 }
     for text in ["Okapi", "quagga"] { expect count_files_containing(text) > 0 }
 
     deletion = if deletes_account {
@@ -997,10 +1025,6 @@ test "of two deletions that race a close, one succeeds, and nothing is left" wit
   })
 }
 
-fn link_for(founder: TestClient, path: Str, name: Str, new_token: Bool? = none) -> Text {
-  post_invitation(founder, path, name, new_token).text_at("link")
-}
-
 fn open_link(link: Str) -> Page { read_page(anonymous().get(link)) }
 
 test "a link shows the plans with empty boxes, and no price or prospect's name" with scenarios {
@@ -1033,13 +1057,13 @@ test "whatever the founders write is shown as text" with scenarios {
     (title, name) = ("<script>alert(1)</script>", `"><b>R&D`)
     description = `<img src="https://acme.example/seen">`
     fields = "\"description\":{json.quote(description)},\"unit\":{json.quote(name)},{basic_with("name", name)}"
-    link = link_for(ann, create_test(ann, one_list_with(fields).replace("Acme", title)), "pat")
+    link = invite(ann, create_test(ann, one_list_with(fields).replace("Acme", title)), "pat").link
 
     reply = anonymous().get(link)
     page = read_page(reply)
     expect page.text.contains(title) and page.text.contains(description)
     expect page.boxes[0].label == name and page.boxes[0].described_as.contains(name)
-    expect page.tags == open_link(link_for(ann, create_test(ann), "pat")).tags
+    expect page.tags == open_link(invite(ann, create_test(ann), "pat").link).tags
     expect page.tags.all(
       tag => tag.name != "script" and tag.get("src") is none and tag.get("href") is none
     )
@@ -1056,7 +1080,7 @@ test "each kind of line break starts a new line on the page" with scenarios {
   with_server(() => {
     ann = sign_up("ann")
     path = create_test(ann, one_list_with(basic_with("description", "a\r\nb\rc\u{2028}d\n\ne")))
-    expect open_link(link_for(ann, path, "pat")).text.contains("a\nb\nc\nd\n\ne")
+    expect open_link(invite(ann, path, "pat").link).text.contains("a\nb\nc\nd\n\ne")
   })
 }
 
@@ -1064,7 +1088,7 @@ test "a closed test's link shows its title, and no boxes" with scenarios {
   with_server(() => {
     ann = sign_up("ann")
     path = create_test(ann)
-    link = link_for(ann, path, "pat")
+    link = invite(ann, path, "pat").link
     _ = close_and_report(ann, path)
     page = open_link(link)
     expect page.text.contains("Acme") and page.text.contains("This test has closed")
@@ -1077,15 +1101,15 @@ test "a link that has ended is at once no better than a made-up one" with scenar
     (ann, bo) = (sign_up("ann"), sign_up("bo"))
     (path, deleted) = (create_test(ann), create_test(ann))
     ended = [
-      link_for(ann, path, "pat"),
-      link_for(ann, deleted, "pat"),
-      link_for(bo, create_test(bo), "pat"),
+      invite(ann, path, "pat").link,
+      invite(ann, deleted, "pat").link,
+      invite(bo, create_test(bo), "pat").link,
     ]
     quinn = invite(ann, path, "quinn")
-    renewed = link_for(ann, path, "pat", new_token: true)
+    renewed = invite(ann, path, "pat", new_token: true).link
     expect ann.delete(deleted).status() == 204 and bo.delete("/me").status() == 204
 
-    made_up = anonymous().get("/answer/invite_{"0".repeat(32)}")
+    made_up = anonymous().get(made_up_prospect().link)
     expect read_page(made_up).text.contains("This link doesn't work")
     session = anonymous().post("/login", "name=ann&password=ann+password", :form).text_at("token")
     mangled: List<Text> = [
@@ -1096,7 +1120,7 @@ test "a link that has ended is at once no better than a made-up one" with scenar
       "/answer/{session}",
     ]
     for link in ended + mangled {
-      for client in [anonymous(), ann, quinn] {
+      for client in [anonymous(), ann, quinn.client] {
         reply = client.get(link)
         expect reply.status() == 404 and reply.body == made_up.body
       }
@@ -1108,11 +1132,6 @@ test "a link that has ended is at once no better than a made-up one" with scenar
 
     expect open_link(renewed).boxes.size == 3
   })
-}
-
-fn form_body(basic: Str, standard: Str, premium: Str) -> Text {
-  "basic={basic.percent_encode()}&standard={standard.percent_encode()}"
-    + "&premium={premium.percent_encode()}"
 }
 
 fn send_form(link: Str, basic: Str, standard: Str, premium: Str) -> Reply {
@@ -1130,8 +1149,8 @@ test "links in two tabs each answer for their own invitation" with scenarios {
   with_server(() => {
     ann = sign_up("ann")
     path = create_test(ann)
-    (pat, quinn) = (link_for(ann, path, "pat"), link_for(ann, path, "quinn"))
-    var browser = each(anonymous(), ann, invite(ann, path, "rae")).with_cookies()
+    (pat, quinn) = (invite(ann, path, "pat").link, invite(ann, path, "quinn").link)
+    var browser = each(anonymous(), ann, invite(ann, path, "rae").client).with_cookies()
     for link in [pat, quinn] { expect browser.get(link).status() == 200 }
     expect says_saved(browser.post(pat, "basic=10&standard=+10.0+&premium=10.00"))
     expect says_saved(browser.post(quinn, form_body("18", "25", "55")))
@@ -1146,8 +1165,9 @@ test "a wrong amount gets a message beside its box, and nothing is saved" with s
   with_server(() => {
     ann = sign_up("ann")
     path = create_test(ann, acme.replace("10,18", "19.99,20"))
-    link = link_for(ann, path, "pat")
-    expect answer(holder_of(link), "0", "0", "60").status() == 204
+    pat = invite(ann, path, "pat")
+    link = pat.link
+    expect pat.answer("0", "0", "60").status() == 204
     expect says_saved(send_form(link, "19.99", "0", "0"))
     for bad in ["", "1,500", "$30", "-1", "30.001", "1e3", "1000000.01", ` "><b>&amp; `] {
       reply = send_form(link, "20", bad, "0")
@@ -1172,19 +1192,13 @@ test "a wrong amount gets a message beside its box, and nothing is saved" with s
   })
 }
 
-fn token_in(link: Str) -> Str { link.trim_prefix("/answer/") }
-
-fn holder_of(link: Str) -> TestClient {
-  as_user("holder").with_header("authorization", "Bearer {token_in(link)}")
-}
-
 test "an answer by the API replaces one from the page" with scenarios {
   with_server(() => {
     ann = sign_up("ann")
     path = create_test(ann, one_list)
-    link = link_for(ann, path, "pat")
-    expect says_saved(send_form(link, "10", "0", "0"))
-    expect answer(holder_of(link), "0", "30", "0").status() == 204
+    pat = invite(ann, path, "pat")
+    expect says_saved(send_form(pat.link, "10", "0", "0"))
+    expect pat.answer("0", "30", "0").status() == 204
     expect_one_answer(close_and_report(ann, path), "30.00")
   })
 }
@@ -1193,7 +1207,7 @@ test "a form that's sent after the close isn't saved" with scenarios {
   with_server(() => {
     ann = sign_up("ann")
     path = create_test(ann, one_list)
-    link = link_for(ann, path, "pat")
+    link = invite(ann, path, "pat").link
     _ = close_and_report(ann, path)
     for basic in ["10", "ten"] {
       expect_not_saved(send_form(link, basic, "0", "0"), "This test has closed")
@@ -1207,9 +1221,9 @@ test "a form whose token has ended isn't saved" with scenarios {
   with_server(() => {
     ann = sign_up("ann")
     path = create_test(ann, one_list)
-    link = link_for(ann, path, "pat")
+    link = invite(ann, path, "pat").link
     expect says_saved(send_form(link, "0", "0", "60"))
-    expect open_link(link_for(ann, path, "pat", new_token: true)).boxes.size == 3
+    expect open_link(invite(ann, path, "pat", new_token: true).link).boxes.size == 3
     expect_not_saved(send_form(link, "10", "0", "0"), "This link doesn't work")
     expect_one_answer(close_and_report(ann, path), "50.00")
   })
@@ -1220,11 +1234,11 @@ test "a full disk refuses every form alike, and keeps what was typed" with scena
   with_server(() => {
     ann = sign_up("ann")
     path = create_test(ann)
-    sent = ["pat", "quinn", "rae"].map(name => link_for(ann, path, name))
-    expect says_saved(send_form(sent[0], "1", "2", "3"))
-    expect says_saved(send_form(sent[1], "4", "5", "6"))
+    links = ["pat", "quinn", "rae"].map(name => invite(ann, path, name).link)
+    expect says_saved(send_form(links[0], "1", "2", "3"))
+    expect says_saved(send_form(links[1], "4", "5", "6"))
     set_disk_fault(:full)
-    replies = sent.map(link => send_form(link, "1", "2", "3"))
+    replies = links.map(link => send_form(link, "1", "2", "3"))
     for reply in replies {
       expect_not_saved(reply, "no room")
       expect reply.body == replies[0].body
@@ -1239,40 +1253,41 @@ test "a link shows nothing of an answer, and is in no log or saved data" with sc
     since = checkpoint()
     ann = sign_up("ann")
     path = create_test(ann, one_list)
-    sent = ["pat", "quinn"].map(name => link_for(with_key(ann, name), path, name))
+    invited = ["pat", "quinn"].map(name => invite(with_key(ann, name), path, name))
+    links = invited.map(prospect => prospect.link)
     repeat = post_invitation(with_key(ann, "pat"), path, "pat")
     expect_refusal(repeat, 409, "already_done")
     expect not repeat.contains("invite_")
 
-    unanswered = anonymous().get(sent[0]).body
+    unanswered = anonymous().get(links[0]).body
     retrying = with_key(anonymous(), "k")
-    expect says_saved(retrying.post(sent[0], form_body("12.34", "56.78", "90.12"), :form))
-    for link in sent {
+    expect says_saved(retrying.post(links[0], form_body("12.34", "56.78", "90.12"), :form))
+    for link in links {
       for _ in 0..6 { expect anonymous().get(link).body == unanswered }
     }
 
     // Refusals and errors are where a path is likeliest to be logged.
     var elsewhere = anonymous().with_cookies()
-    expect_not_saved(elsewhere.post_cross_site(sent[1], form_body("1", "2", "3")), "couldn't take")
+    expect_not_saved(elsewhere.post_cross_site(links[1], form_body("1", "2", "3")), "couldn't take")
     _ = (
-      anonymous().delete(sent[1]),
-      anonymous().get("{sent[1]}/x"),
-      anonymous().get("/x{sent[1]}"),
+      anonymous().delete(links[1]),
+      anonymous().get("{links[1]}/x"),
+      anonymous().get("/x{links[1]}"),
     )
     set_disk_fault(:full)
-    expect_not_saved(send_form(sent[1], "1", "2", "3"), "no room")
+    expect_not_saved(send_form(links[1], "1", "2", "3"), "no room")
     set_disk_fault(:ok)
 
     expect_one_answer(close_and_report(ann, path), "50.00")
     expect ann.delete(path).status() == 204
-    expect_not_saved(send_form(sent[0], "1", "2", "3"), "This link doesn't work")
+    expect_not_saved(send_form(links[0], "1", "2", "3"), "This link doesn't work")
 
     send_sigterm()
     expect since.was_logged("/answer/:token") and count_writes_containing("quinn") > 0
     expect not since.was_logged("56.78")
-    for link in sent {
-      expect since.places_reached(token_in(link)) == []
-      expect count_writes_containing(token_in(link)) == 0
+    for prospect in invited {
+      expect since.places_reached(prospect.token) == []
+      expect count_writes_containing(prospect.token) == 0
     }
   })
 }
@@ -1281,11 +1296,11 @@ test "a form that races the close or a new token is counted just if it says so" 
   with_server(() => {
     ann = sign_up("ann")
     path = create_test(ann)
-    sent = ["pat", "quinn"].map(name => link_for(ann, path, name))
+    links = ["pat", "quinn"].map(name => invite(ann, path, name).link)
     replies = simulate(only: [], () => tasks.map_index(4, i => match i {
       2 => post_invitation(ann, path, "pat", new_token: true)
       3 => close_and_report(ann, path)
-      else => send_form(sent[i], "10", "0", "0")
+      else => send_form(links[i], "10", "0", "0")
     }))
 
     expect replies[3].int_at("answers") == replies.count(says_saved)
@@ -1300,7 +1315,7 @@ test "whatever fails, the page is never wrong about whether an answer was saved"
   with_server(() => {
     ann = sign_up("ann")
     path = create_test(ann)
-    link = link_for(ann, path, "pat")
+    link = invite(ann, path, "pat").link
     reply = simulate(() => send_form(link, "10", "0", "0"))
 
     crash_and_restart()
@@ -1335,7 +1350,7 @@ test "the form warns that the report can show a prospect's amounts, as it does" 
     ann = sign_up("ann")
     new_test = `{"title":"Acme","grid":{"basic":[30,40],"standard":[50,60],"premium":[80,90]}}`
     path = create_test(ann, new_test)
-    link = link_for(ann, path, "pat")
+    link = invite(ann, path, "pat").link
     expect open_link(link).text.contains(few_people)
     expect says_saved(send_form(link, "33", "57", "84"))
     expect close_and_report(ann, path).json_at("best.prices.premium") == "80.00"
@@ -1345,7 +1360,7 @@ test "the form warns that the report can show a prospect's amounts, as it does" 
 test "a link is filled in once its prospect has answered in that browser" with scenarios {
   with_server(() => {
     ann = sign_up("ann")
-    link = link_for(ann, create_test(ann, one_list), "pat")
+    link = invite(ann, create_test(ann, one_list), "pat").link
     var pat = new_browser()
     expect amounts_in(pat.get(link)) == ["", "", ""]
     expect says_saved(pat.post(link, form_body("19.99", " 030.5 ", "0")))
@@ -1360,7 +1375,7 @@ test "a prospect can change one box and leave the others" with scenarios {
   with_server(() => {
     ann = sign_up("ann")
     path = create_test(ann, one_list)
-    link = link_for(ann, path, "pat")
+    link = invite(ann, path, "pat").link
     var pat = new_browser()
     expect says_saved(pat.post(link, form_body("10", "0", "0")))
     shown = amounts_in(pat.get(link))
@@ -1374,7 +1389,7 @@ test "a refused form isn't filled in later" with scenarios {
   with_server(() => {
     ann = sign_up("ann")
     path = create_test(ann, one_list)
-    link = link_for(ann, path, "pat")
+    link = invite(ann, path, "pat").link
     var pat = new_browser()
     expect says_saved(pat.post(link, form_body("12", "0", "0")))
     refused = read_page(pat.post(link, form_body("15", "1,500", "70")))
@@ -1394,13 +1409,13 @@ test "a refused form isn't filled in later" with scenarios {
 test "each link is filled in with its own amounts" with scenarios {
   with_server(() => {
     ann = sign_up("ann")
-    sent = List.filled_by(3, _ => link_for(ann, create_test(ann, one_list), "pat"))
+    links = List.filled_by(3, _ => invite(ann, create_test(ann, one_list), "pat").link)
     var pat = new_browser()
-    expect says_saved(pat.post(sent[0], form_body("1", "2", "3")))
-    expect says_saved(pat.post(sent[1], form_body("1000000", "0.05", "6")))
-    expect amounts_in(pat.get(sent[0])) == ["1.00", "2.00", "3.00"]
-    expect amounts_in(pat.get(sent[1])) == ["1000000.00", "0.05", "6.00"]
-    expect amounts_in(pat.get(sent[2])) == ["", "", ""]
+    expect says_saved(pat.post(links[0], form_body("1", "2", "3")))
+    expect says_saved(pat.post(links[1], form_body("1000000", "0.05", "6")))
+    expect amounts_in(pat.get(links[0])) == ["1.00", "2.00", "3.00"]
+    expect amounts_in(pat.get(links[1])) == ["1000000.00", "0.05", "6.00"]
+    expect amounts_in(pat.get(links[2])) == ["", "", ""]
   })
 }
 
@@ -1408,7 +1423,7 @@ test "the amounts outlast a restart, and 30 days from the last answer" with scen
   with_server(() => {
     ann = sign_up("ann")
     path = create_test(ann, one_list)
-    link = link_for(ann, path, "pat")
+    link = invite(ann, path, "pat").link
     var pat = new_browser()
     expect says_saved(pat.post(link, form_body("12.34", "56.78", "90.12")))
     crash_and_restart()
@@ -1427,7 +1442,7 @@ test "a closed or deleted test's link shows none of the amounts" with scenarios 
   with_server(() => {
     ann = sign_up("ann")
     path = create_test(ann, one_list)
-    link = link_for(ann, path, "pat")
+    link = invite(ann, path, "pat").link
     var pat = new_browser()
     expect says_saved(pat.post(link, form_body("12.34", "56.78", "90.12")))
 
@@ -1449,11 +1464,11 @@ test "a new token's link is filled in too, in that browser alone" with scenarios
   with_server(() => {
     ann = sign_up("ann")
     path = create_test(ann)
-    lost = link_for(ann, path, "pat")
+    lost = invite(ann, path, "pat").link
     var pat = new_browser()
     expect says_saved(pat.post(lost, form_body("1", "2", "3")))
 
-    renewed = link_for(ann, path, "pat", new_token: true)
+    renewed = invite(ann, path, "pat", new_token: true).link
     expect amounts_in(pat.get(renewed)) == ["1.00", "2.00", "3.00"]
     expect amounts_in(ann.get(renewed)) == ["", "", ""]
     expect pat.get(lost).body == anonymous().get("/answer/x").body
@@ -1466,7 +1481,7 @@ test "a founder's own receipt tells them nothing of a later answer" with scenari
     with_server,
     worlds => {
       (ann, witness) = (sign_up("ann"), sign_up("witness"))
-      link = link_for(ann, create_test(ann), "pat")
+      link = invite(ann, create_test(ann), "pat").link
       cookie = send_form(link, "1", "2", "3").header("set-cookie")
       with_receipt = ann.with_header("cookie", cookie.cut(';').0)
       _ = worlds.secretly(owner: witness, outsiders: [with_receipt], () => {
@@ -1486,14 +1501,14 @@ test "a receipt goes only to links, is hidden from scripts, and isn't logged or 
   scenarios.run(main, settings: ["STET_BEHIND_PROXY=https"], () => {
     since = checkpoint()
     ann = sign_up("ann")
-    link = link_for(ann, create_test(ann), "pat")
-    header = send_form(link, "12.34", "56.78", "90.12").header("set-cookie")
+    pat = invite(ann, create_test(ann), "pat")
+    header = send_form(pat.link, "12.34", "56.78", "90.12").header("set-cookie")
     for attribute in ["path=/answer/;", "httponly", "samesite=lax", "secure", "max-age=2678400;"] {
       expect header.lower_ascii().contains(attribute)
     }
 
-    expect not header.contains(token_in(link)) and not header.contains("prospect")
-    expect anonymous().with_header("cookie", header.cut(';').0).get(link).contains("56.78")
+    expect not header.contains(pat.token) and not header.contains("prospect")
+    expect anonymous().with_header("cookie", header.cut(';').0).get(pat.link).contains("56.78")
     send_sigterm()
     expect not since.was_logged("12.34:56.78") and count_writes_containing("12.34:56.78") == 0
   })
@@ -1516,11 +1531,11 @@ test "each browser is shown what it last sent for that invitation" (visits: Visi
   with_server(() => {
     ann = sign_up("ann")
     path = create_test(ann)
-    sent = ["pat", "quinn"].map(name => link_for(ann, path, name))
+    invited = ["pat", "quinn"].map(name => invite(ann, path, name))
     var browsers = List.filled(2, new_browser()), last_sent = Map<(Int, Int), List<Text>>()
     empty: List<Text> = ["", "", ""]
     for visit in visits {
-      link = sent[visit.invitation]
+      link = invited[visit.invitation].link
       key = (Int(visit.browser), Int(visit.invitation))
       edit browser = browsers[visit.browser]
       shown = amounts_in(browser.get(link))
@@ -1536,7 +1551,7 @@ test "each browser is shown what it last sent for that invitation" (visits: Visi
           expect_not_saved(browser.post(link, "{form_of(texts_of(limits))}x"), "Correct each box")
         :by_api(limits) => {
           given = texts_of(limits)
-          expect answer(holder_of(link), given[0], given[1], given[2]).status() == 204
+          expect invited[visit.invitation].answer(given[0], given[1], given[2]).status() == 204
         }
       }
 
@@ -1549,7 +1564,7 @@ test "an untouched form saves what it shows, even if the answer was replaced" wi
   with_server(() => {
     ann = sign_up("ann")
     path = create_test(ann, one_list)
-    link = link_for(ann, path, "pat")
+    link = invite(ann, path, "pat").link
     var pat = new_browser()
     expect says_saved(pat.post(link, form_body("0", "30", "0")))
     expect says_saved(send_form(link, "0", "0", "60"))
@@ -1564,7 +1579,7 @@ test "a browser's old amounts come with a warning that they may replace a newer 
   with_server(() => {
     ann = sign_up("ann")
     path = create_test(ann, one_list)
-    link = link_for(ann, path, "pat")
+    link = invite(ann, path, "pat").link
     var laptop = new_browser(), phone = new_browser()
     at_first = read_page(laptop.get(link)).text
     expect at_first.contains(few_people) and at_first.contains(remembers)
@@ -1584,8 +1599,9 @@ test "a browser's old amounts come with a warning that they may replace a newer 
 test "forms that are sent from two tabs at once are both filled in later" with scenarios {
   with_server(() => {
     ann = sign_up("ann")
-    sent = List.filled_by(2, _ => link_for(ann, create_test(ann), "pat"))
-    replies = simulate(only: [], () => tasks.map_index(2, i => send_form(sent[i], "{i}", "2", "3")))
+    links = List.filled_by(2, _ => invite(ann, create_test(ann), "pat").link)
+    replies =
+      simulate(only: [], () => tasks.map_index(2, i => send_form(links[i], "{i}", "2", "3")))
 
     // A browser keeps one cookie of each name.
     var jar = Map<Text, Text>()
@@ -1594,7 +1610,7 @@ test "forms that are sent from two tabs at once are both filled in later" with s
     }
 
     pat = anonymous().with_header("cookie", jar.values().join("; "))
-    for i, link in sent {
+    for i, link in links {
       expect amounts_in(pat.get(link)) == ["{i}.00", "2.00", "3.00"]
     }
   })
@@ -1603,7 +1619,7 @@ test "forms that are sent from two tabs at once are both filled in later" with s
 test "whatever fails, the boxes hold the last amounts that were said to be saved" with scenarios {
   with_server(() => {
     ann = sign_up("ann")
-    link = link_for(ann, create_test(ann), "pat")
+    link = invite(ann, create_test(ann), "pat").link
     var pat = new_browser()
     expect says_saved(pat.post(link, form_body("1", "2", "3")))
     reply = simulate(() => pat.post(link, form_body("4", "5", "6")))
@@ -1621,14 +1637,14 @@ fn set_up_customer(name: Str) -> Customer {
   open = create_test(owner, titled(name))
   _ = invite(owner, open, "{name}-prospect", new_token: false)
   prospect = invite(owner, open, "{name}-prospect", new_token: true)
-  _ = answer(prospect, "18", "25", "55")
-  _ = owner.post(link_for(owner, open, "{name}-browser"), form_body("18", "25", "55"), :form)
+  _ = prospect.answer("18", "25", "55")
+  _ = owner.post(invite(owner, open, "{name}-browser").link, form_body("18", "25", "55"), :form)
 
   closed = create_test(owner, titled(name))
-  _ = answer(invite(owner, closed, "{name}-earlier"), "10", "0", "0")
+  _ = invite(owner, closed, "{name}-earlier").answer("10", "0", "0")
   _ = close_and_report(owner, closed)
   Customer {
-    people: [owner, prospect],
+    people: [owner, prospect.client],
     leavers: [(spare, spare.new_request("POST", "/logout", ""))],
   }
 }
