@@ -786,17 +786,6 @@ test "an old session needs the password to delete the account" with scenarios {
   })
 }
 
-test "a founder who leaves ends their prospects' invitations" with scenarios {
-  with_server(() => {
-    ann = sign_up("ann")
-    pat = invite(ann, create_test(ann), "pat")
-    expect pat.answer("1", "2", "3").status() == 204
-    expect ann.delete("/me").status() == 204
-    wait(1m)
-    expect pat.get_invitation().status() == 401
-  })
-}
-
 test "an answer isn't accepted while a departed founder's tests wait to be deleted" with scenarios {
   with_server(() => {
     ann = sign_up("ann")
@@ -886,6 +875,7 @@ test "a deleted test of any size ends at once, and is soon gone with nothing els
     expect ann.get(path).status() == if deletes_account { 401 } else { 404 }
     wait(1m)
     expect rows_of_tests() == others
+    expect invited.last_items(1).all(prospect => prospect.get_invitation().status() == 401)
   })
 }
 
