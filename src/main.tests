@@ -10,107 +10,23 @@ import server/scenarios {
 }
 import server/two_worlds
 import ./grid { Grid }
-import ./page_reader { Page, few_people, read_page, remembers }
+import ./scenes/helpers/as_founder {
+  acme, basic_with, close_and_report, create_test, expect_one_answer, log_in, one_list,
+  one_list_with, path_in, sign_up, solo_and_firm, titled,
+}
+import ./scenes/helpers/as_prospect {
+  InvitationBody, Prospect, form_body, invite, made_up_prospect, post_invitation, prospect_in,
+  send_form,
+}
+import ./scenes/helpers/common { crash_and_restart, expect_refusal, rows_of_tests, with_key }
+import ./scenes/helpers/page_reader {
+  amounts_in, expect_not_saved, few_people, open_link, read_page, remembers, says_saved,
+  sent_earlier, sent_from_here,
+}
 import ./plans { Limits, Money, Plan, Price }
 import ./report as reports
 
 fn with_server(scenario: fn()) { scenarios.run(main, scenario) }
-
-fn sign_up(name: Str) -> TestClient {
-  as_user(name).with_login(anonymous().post("/join", "name={name}&password={name}+password", :form))
-}
-
-fn log_in(name: Str) -> TestClient {
-  as_user(name)
-    .with_login(anonymous().post("/login", "name={name}&password={name}+password", :form))
-}
-
-const acme = `{"title":"Acme","grid":{"basic":[10,18],"standard":[30],"premium":[50]}}`
-const one_list = `{"title":"Acme","grid":{"basic":[10],"standard":[30],"premium":[50]}}`
-
-fn titled(title: Str) -> Text { acme.replace(`"Acme"`, json.quote(title)) }
-
-fn one_list_with(fields: Str) -> Text { one_list.replace(`"grid"`, "{fields},\"grid\"") }
-
-fn path_in(created: Reply) -> Text { "/tests/{created.text_at("id")}" }
-
-// Returns the new test's path.
-fn create_test(founder: TestClient, body: Str = acme) -> Text {
-  path_in(founder.post("/tests", body))
-}
-
-fn close_and_report(founder: TestClient, path: Str) -> Reply {
-  expect founder.post("{path}/close", "").status() == 200
-  founder.get("{path}/report")
-}
-
-fn expect_one_answer(report: Reply, revenue: Str) {
-  expect report.int_at("answers") == 1 and report.json_at("best.revenue") == revenue
-}
-
-fn with_key(client: TestClient, key: Str) -> TestClient {
-  client.with_header("idempotency-key", key)
-}
-
-fn crash_and_restart() {
-  kill()
-  start([])
-}
-
-data InvitationBody is json.Json { prospect: Text, new_token: Bool? }
-
-fn post_invitation(founder: TestClient, path: Str, name: Str, new_token: Bool? = none) -> Reply {
-  founder.post("{path}/invitations", json.encode(InvitationBody { prospect: name, new_token }))
-}
-
-// Whoever holds one invitation. Their `client` sends its token with every request.
-data Prospect { token: Text, link: Text, client: TestClient }
-
-fn Prospect.new(name: Str, token: Str, link: Str) -> Prospect {
-  Prospect { token, link, client: as_user(name).with_header("authorization", "Bearer {token}") }
-}
-
-fn prospect_in(invited: Reply) -> Prospect {
-  expect invited.status() == 201
-  Prospect(invited.text_at("prospect"), invited.text_at("token"), invited.text_at("link"))
-}
-
-fn invite(founder: TestClient, path: Str, name: Str, new_token: Bool? = none) -> Prospect {
-  prospect_in(post_invitation(founder, path, name, new_token))
-}
-
-fn made_up_prospect() -> Prospect {
-  token = "invite_{"0".repeat(32)}"
-  Prospect("stranger", token, "/answer/{token}")
-}
-
-fn Prospect.under_key(self, key: Str) -> Prospect {
-  Prospect { ..self, client: with_key(@client, key) }
-}
-
-fn Prospect.get_invitation(self) -> Reply { @client.get("/invitation") }
-
-fn Prospect.answer(self, basic: Str, standard: Str, premium: Str) -> Reply {
-  @client.put(
-    "/invitation/answer",
-    "\{\"basic\":{basic},\"standard\":{standard},\"premium\":{premium}}",
-  )
-}
-
-fn form_body(basic: Str, standard: Str, premium: Str) -> Text {
-  "basic={basic.percent_encode()}&standard={standard.percent_encode()}"
-    + "&premium={premium.percent_encode()}"
-}
-
-// Opens their link, and sends its form.
-fn Prospect.answer_on_page(self, basic: Str, standard: Str, premium: Str) -> Reply {
-  _ = @client.get(@link)
-  @client.post(@link, form_body(basic, standard, premium), :form)
-}
-
-fn expect_refusal(reply: Reply, status: Int, code: Str) {
-  expect reply.status() == status and reply.text_at("error") == code
-}
 
 const right_code = "correct horse battery"
 
@@ -291,10 +207,6 @@ test "a title or a name is taken just if it has more than spaces" (padding: Padd
   })
 }
 
-const solo_and_firm = `"unit":"US dollars a month",`
-  + `"plans":{"basic":{"name":"Solo","description":"One seat\nFive projects"},`
-  + `"premium":{"name":"Firm"}}`
-
 test "every reply with a test's description has its unit and all three plans" with scenarios {
   with_server(() => {
     ann = sign_up("ann")
@@ -315,10 +227,6 @@ test "every reply with a test's description has its unit and all three plans" wi
     expect plain.text_at("unit") == "" and plain.text_at("plans.basic.name") == "Basic"
     expect plain.json_at("plans.premium") == `{"name":"Premium","description":""}`
   })
-}
-
-fn basic_with(field: Str, text: Str) -> Text {
-  "\"plans\":{json.object().object("basic", json.object().put(field, text)).finish()}"
 }
 
 test "plans need different names, and their texts have limits" with scenarios {
@@ -847,10 +755,6 @@ fn create_answered_test(founder: TestClient, size: Int) -> (Text, List<Prospect>
   (path, invited)
 }
 
-fn rows_of_tests() -> List<StoredRow> {
-  ["tests", "invitations", "answers", "deleted_tests"].flat_map(table => stored_rows(table))
-}
-
 // The sizes are on either side of what one change may remove.
 test "a deleted test of any size ends at once, and is soon gone with nothing else" with scenarios {
   (size, deletes_account, crashes) = (each(0, 25, 26, 201), each(false, true), each(false, true))
@@ -1015,8 +919,6 @@ test "of two deletions that race a close, one succeeds, and nothing is left" wit
   })
 }
 
-fn open_link(link: Str) -> Page { read_page(anonymous().get(link)) }
-
 test "a link shows the plans with empty boxes, and no price or prospect's name" with scenarios {
   with_server(() => {
     ann = sign_up("ann")
@@ -1122,17 +1024,6 @@ test "a link that has ended is at once no better than a made-up one" with scenar
 
     expect open_link(renewed).boxes.size == 3
   })
-}
-
-fn send_form(link: Str, basic: Str, standard: Str, premium: Str) -> Reply {
-  anonymous().post(link, form_body(basic, standard, premium), :form)
-}
-
-fn says_saved(reply: Reply) -> Bool { reply.body.contains("Your answer is saved") }
-
-fn expect_not_saved(reply: Reply, why: Str) {
-  text = read_page(reply).text
-  expect text.contains("Your answer wasn't saved") and text.contains(why) and not says_saved(reply)
 }
 
 test "links in two tabs each answer for their own invitation" with scenarios {
@@ -1317,21 +1208,6 @@ test "whatever fails, the page is never wrong about whether an answer was saved"
 }
 
 fn new_browser() -> BrowserClient { anonymous().with_cookies() }
-
-const sent_earlier = "These are the amounts that you sent earlier"
-
-const sent_from_here = "These are the amounts that you sent earlier from this browser. "
-  + "If you've answered elsewhere since, sending them replaces that answer."
-
-// Returns what an opened link's boxes hold. The page has to say just when they're filled in.
-fn amounts_in(reply: Reply) -> List<Text> {
-  page = read_page(reply)
-  amounts = page.boxes.map(box => box.value)
-  is_filled = amounts != ["", "", ""]
-  expect page.above_boxes().contains(sent_from_here) == is_filled
-  expect reply.contains(sent_earlier) == is_filled
-  amounts
-}
 
 fn form_of(amounts: [Text]) -> Text { form_body(amounts[0], amounts[1], amounts[2]) }
 

@@ -1,6 +1,6 @@
-// Reads back what a page shows, for the scenes in main.tests.
+// Reads back what a page shows.
 import html
-import server/scenarios { Reply }
+import server/scenarios { Reply, anonymous }
 
 pub data AmountBox { name: Text, label: Text, value: Text, described_as: Text, is_invalid: Bool }
 
@@ -12,7 +12,7 @@ pub const few_people = "If few people answer, or the founders send answers thems
   + "the report can show roughly what you entered."
 
 pub const remembers =
-  "This browser remembers your amounts, " + "and shows them to anyone who opens your link in it."
+  "This browser remembers your amounts, and shows them to anyone who opens your link in it."
 
 // Every page that a scene reads is checked for what a form has to say above its boxes.
 pub fn read_page(reply: Reply) -> Page {
@@ -53,4 +53,28 @@ pub fn read_page(reply: Reply) -> Page {
   }
 
   page
+}
+
+pub fn open_link(link: Str) -> Page { read_page(anonymous().get(link)) }
+
+pub fn says_saved(reply: Reply) -> Bool { reply.body.contains("Your answer is saved") }
+
+pub fn expect_not_saved(reply: Reply, why: Str) {
+  text = read_page(reply).text
+  expect text.contains("Your answer wasn't saved") and text.contains(why) and not says_saved(reply)
+}
+
+pub const sent_earlier = "These are the amounts that you sent earlier"
+
+pub const sent_from_here = "These are the amounts that you sent earlier from this browser. "
+  + "If you've answered elsewhere since, sending them replaces that answer."
+
+// Returns what an opened link's boxes hold. The page has to say just when they're filled in.
+pub fn amounts_in(reply: Reply) -> List<Text> {
+  page = read_page(reply)
+  amounts = page.boxes.map(box => box.value)
+  is_filled = amounts != ["", "", ""]
+  expect page.above_boxes().contains(sent_from_here) == is_filled
+  expect reply.contains(sent_earlier) == is_filled
+  amounts
 }
