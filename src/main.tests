@@ -1,15 +1,17 @@
-// These tests run the real server on a simulated network, disk and clock.
+// A scene runs the real server on a simulated network, disk and clock. This file starts it, and has
+// the scenes that try every route. The rest are in scenes/, by subject.
 import json
 import tasks
 import server/access_test { Customer }
 import server/request_search
 import server/scenarios {
-  BrowserClient, Reply, StoredRow, TestClient, anonymous, as_user, checkpoint,
-  count_files_containing, count_writes_containing, day, kill, power_loss, run_command, send_sigterm,
-  set_disk_fault, start, stored_rows, wait,
+  BrowserClient, Reply, TestClient, anonymous, checkpoint, count_files_containing,
+  count_writes_containing, day, power_loss, send_sigterm, set_disk_fault, start, stored_rows, wait,
 }
 import server/two_worlds
+import ./report as reports
 import ./grid { Grid }
+import ./plans { Limits, Money, Plan, Price }
 import ./scenes/helpers/as_founder {
   acme, basic_with, close_and_report, create_test, expect_one_answer, log_in, one_list,
   one_list_with, path_in, sign_up, solo_and_firm, titled,
@@ -23,110 +25,14 @@ import ./scenes/helpers/page_reader {
   amounts_in, expect_not_saved, few_people, open_link, read_page, remembers, says_saved,
   sent_earlier, sent_from_here,
 }
-import ./plans { Limits, Money, Plan, Price }
-import ./report as reports
 
-fn with_server(scenario: fn()) { scenarios.run(main, scenario) }
+pub fn with_server(scene: fn()) { scenarios.run(main, scene) }
 
-const right_code = "correct horse battery"
-
-data JoinBody is json.Json { name: Text, password: Text, join_code: Text? }
-
-fn post_join(name: Str, sent: Text?) -> Reply {
-  body = JoinBody { name, password: "{name} password", join_code: sent }
-  anonymous().post("/join", json.encode(body))
+pub fn with_settings(settings: [Text], scene: fn()) {
+  scenarios.run(main, settings: settings, scene)
 }
 
-test "once a join code is set, joining needs it and logging in doesn't" with scenarios {
-  with_server(() => {
-    _ = sign_up("acme")
-    start(["JOIN_CODE={right_code}"])
-    for name in ["acme", "bolt"] {
-      expect_refusal(post_join(name, none), 403, "bad_join_code")
-      expect_refusal(post_join(name, "Correct horse battery"), 403, "bad_join_code")
-    }
-
-    expect anonymous().post("/login", "name=bolt&password=bolt+password", :form).status() == 401
-    expect as_user("bolt").with_login(post_join("bolt", right_code)).post("/tests", acme).status()
-      == 201
-    expect log_in("acme").post("/tests", acme).status() == 201
-  })
-}
-
-fn with_closed_server(scenario: fn()) {
-  scenarios.run(main, settings: ["JOIN_CODE={right_code}"], scenario)
-}
-
-type KeptSize = Int where 0 <= it <= 21
-
-// Each guess begins with some or all of the code.
-test "any other code gets the same refusal, and saves nothing" (kept: KeptSize, rest: Text)
-    with scenarios {
-  guess = "{right_code[..kept]}{rest}"
-  if guess == right_code { return }
-  with_closed_server(() => {
-    expect post_join("acme", right_code).status() == 200
-    (rows, refusal) = (stored_rows(), post_join("bolt", none))
-    for name in ["acme", "bolt", ""] { expect post_join(name, guess).body == refusal.body }
-    expect stored_rows() == rows
-  })
-}
-
-test "a join code that isn't text is wrong, and a form may have the right one" with scenarios {
-  with_closed_server(() => {
-    for field in ["null", "true", "7", "[]", "\{}", `"\u0000"`, `["correct horse battery"]`] {
-      body = `{"name":"bolt","password":"bolt password","join_code":X}`.replace("X", field)
-      expect_refusal(anonymous().post("/join", body), 403, "bad_join_code")
-    }
-
-    form = "name=bolt&password=bolt+password"
-    expect_refusal(anonymous().post("/join", form, :form), 403, "bad_join_code")
-    expect anonymous().post("/join", "{form}&join_code=correct+horse+battery", :form).status()
-      == 200
-  })
-}
-
-test "with no join code set, one that's sent is ignored" with scenarios {
-  with_server(() => { expect post_join("bolt", "anything").status() == 200 })
-}
-
-test "the server starts only if its join code has 16 characters" with scenarios {
-  scenarios.run(main, autostart: false, () => {
-    // The last has 30 bytes.
-    for short in ["fifteen letters", "", "é".repeat(15)] {
-      refusal = run_command("JOIN_CODE='{short}'")
-      expect refusal.exit_code == 2 and refusal.stderr.contains("JOIN_CODE")
-      expect short == "" or not refusal.stderr.contains(short)
-    }
-
-    start(["JOIN_CODE=sixteen letters!"])
-    expect post_join("bolt", "sixteen letters!").status() == 200
-  })
-}
-
-test "the join code is in no reply, log or saved data" with scenarios {
-  with_server(() => {
-    since = checkpoint()
-    start(["JOIN_CODE={right_code}"])
-    body = json.encode(JoinBody { name: "bolt", password: "bolt password", join_code: right_code })
-    retrying = with_key(anonymous(), "k")
-    replies = [
-      retrying.post("/join", body),
-      retrying.post("/join", body),
-      post_join("bolt", right_code),
-      post_join("", right_code),
-      post_join("cogs", "{right_code}!"),
-      anonymous().post("/join", body.trim_suffix("}")),
-      anonymous().post("/login", body),
-    ]
-
-    expect replies[0].status() == 200 and not replies.any(reply => reply.contains(right_code))
-
-    send_sigterm()  // The server writes whatever it has held back.
-    expect since.was_logged("logged in") and since.places_reached(right_code) == []
-    expect count_writes_containing("bolt") > 0 and count_writes_containing(right_code) == 0
-  })
-}
+pub fn with_stopped_server(scene: fn()) { scenarios.run(main, autostart: false, scene) }
 
 test "a test is created once for each idempotency key, even across a crash" with scenarios {
   with_server(() => {
@@ -137,131 +43,6 @@ test "a test is created once for each idempotency key, even across a crash" with
     crash_and_restart()
     expect ann.post("/tests", acme).text_at("id") == created.text_at("id")
     expect anonymous().post("/tests", acme).status() == 401
-  })
-}
-
-test "only its founder can list, read or delete a test" with scenarios {
-  with_server(() => {
-    (ann, bo) = (sign_up("ann"), sign_up("bo"))
-    path = create_test(ann)
-    expect bo.get("/tests").int_at("tests.size") == 0
-    expect bo.get(path).status() == 404 and bo.delete(path).status() == 404
-
-    expect ann.get("/tests").text_at("tests.0.title") == "Acme"
-    expect ann.get(path).json_at("grid.basic") == "[10.00,18.00]"
-    expect ann.delete(path).status() == 204
-    expect ann.get(path).status() == 404
-  })
-}
-
-test "a grid needs 1 to 10 prices a plan, in whole cents, and a list that's in order"
-    with scenarios {
-  with_server(() => {
-    ann = sign_up("ann")
-    for basic in ["", "1,2,3,4,5,6,7,8,9,10,11", "-1", "9.999", "10,1000000.01", "30.01"] {
-      expect ann.post("/tests", acme.replace("10,18", basic)).status() == 400
-    }
-
-    for basic in ["1,2,3,4,5,6,7,8,9,10", "0", "9.99", "1000000,30,30"] {
-      expect ann.post("/tests", acme.replace("10,18", basic)).status() == 201
-    }
-  })
-}
-
-test "a title of only spaces is refused as an empty one is" with scenarios {
-  with_server(() => {
-    ann = sign_up("ann")
-    empty = ann.post("/tests", titled(""))
-    for title in ["   ", "\t\n", "\u{3000}"] {
-      refusal = ann.post("/tests", titled(title))
-      expect refusal.status() == 400 and refusal.body == empty.body
-    }
-
-    expect ann.get("/tests").int_at("tests.size") == 0
-    created = ann.post("/tests", titled(" Acme "))
-    expect created.status() == 201 and created.text_at("title") == " Acme "
-  })
-}
-
-const spaces = [" ", "\t", "\n", "\r", "\u{85}", "\u{a0}", "\u{2003}", "\u{2028}", "\u{3000}"]
-type SpaceKind = Int where 0 <= it < spaces.size
-type Padding = List<SpaceKind> where it.size <= 4
-
-test "a title or a name is taken just if it has more than spaces" (padding: Padding, has_word: Bool)
-    with scenarios {
-  outer = padding.map(kind => "{spaces[kind]}").join("")
-  text = "{outer}{if has_word { "Okapi" } else { "" }}{outer}"
-  with_server(() => {
-    ann = sign_up("ann")
-    replies = [
-      ann.post("/tests", titled(text)),
-      ann.post("/tests", one_list_with(basic_with("name", text))),
-      post_invitation(ann, create_test(ann), text),
-    ]
-
-    for reply in replies {
-      expect reply.status() == if has_word { 201 } else { 400 }
-    }
-
-    if has_word { expect replies[0].text_at("title") == text }
-  })
-}
-
-test "every reply with a test's description has its unit and all three plans" with scenarios {
-  with_server(() => {
-    ann = sign_up("ann")
-    created = ann.post("/tests", one_list_with(solo_and_firm))
-    path = path_in(created)
-    expected = `{"basic":{"name":"Solo","description":"One seat\nFive projects"},`
-      + `"standard":{"name":"Standard","description":""},`
-      + `"premium":{"name":"Firm","description":""}}`
-
-    invitation = invite(ann, path, "pat").get_invitation()
-    for reply in [created, ann.get(path), invitation, ann.post("{path}/close", "")] {
-      expect reply.text_at("unit") == "US dollars a month" and reply.json_at("plans") == expected
-    }
-
-    expect ann.get("/tests").json_at("tests.0") == ann.get(path).body
-
-    plain = ann.post("/tests", acme)
-    expect plain.text_at("unit") == "" and plain.text_at("plans.basic.name") == "Basic"
-    expect plain.json_at("plans.premium") == `{"name":"Premium","description":""}`
-  })
-}
-
-test "plans need different names, and their texts have limits" with scenarios {
-  with_server(() => {
-    ann = sign_up("ann")
-    refused = [
-      basic_with("name", " standard"),
-      basic_with("name", "PREMIUM"),
-      `"plans":{"standard":{"name":"Café"},"premium":{"name":"CAFE\u0301 "}}`,
-      basic_with("name", ""),
-      basic_with("name", "   "),
-      basic_with("name", "é".repeat(61)),
-      basic_with("description", "é".repeat(1_001)),
-      "\"unit\":\"{"é".repeat(41)}\"",
-      `"plans":{"gold":{}}`,
-      `"plans":{"basic":{"name":null}}`,
-    ]
-
-    for fields in refused {
-      expect ann.post("/tests", one_list_with(fields)).status() == 400
-    }
-
-    expect ann.get("/tests").int_at("tests.size") == 0
-
-    accepted = [
-      basic_with("name", "é".repeat(60)),
-      basic_with("description", "é".repeat(1_000)),
-      "\"unit\":\"{"é".repeat(40)}\"",
-      `"plans":{"basic":{"name":"Standard"},"standard":{"name":"Basic"}}`,
-      `"plans":{}`,
-    ]
-
-    for fields in accepted {
-      expect ann.post("/tests", one_list_with(fields)).status() == 201
-    }
   })
 }
 
@@ -1364,7 +1145,7 @@ test "a founder's own receipt tells them nothing of a later answer" with scenari
 
 test "a receipt goes only to links, is hidden from scripts, and isn't logged or saved"
     with scenarios {
-  scenarios.run(main, settings: ["STET_BEHIND_PROXY=https"], () => {
+  with_settings(["STET_BEHIND_PROXY=https"], () => {
     since = checkpoint()
     ann = sign_up("ann")
     pat = invite(ann, create_test(ann), "pat")
