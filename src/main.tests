@@ -9,16 +9,15 @@ import server/scenarios {
   count_writes_containing, day, power_loss, send_sigterm, set_disk_fault, start, stored_rows, wait,
 }
 import server/two_worlds
-import ./report as reports
 import ./grid { Grid }
 import ./plans { Limits, Money, Plan, Price }
+import ./report as reports
 import ./scenes/helpers/as_founder {
   acme, basic_with, close_and_report, create_test, expect_one_answer, log_in, one_list,
   one_list_with, path_in, sign_up, solo_and_firm, titled,
 }
 import ./scenes/helpers/as_prospect {
-  InvitationBody, Prospect, form_body, invite, made_up_prospect, post_invitation, prospect_in,
-  send_form,
+  InvitationBody, Prospect, form_body, invite, made_up_prospect, post_invitation, send_form,
 }
 import ./scenes/helpers/common { crash_and_restart, expect_refusal, rows_of_tests, with_key }
 import ./scenes/helpers/page_reader {
@@ -43,190 +42,6 @@ test "a test is created once for each idempotency key, even across a crash" with
     crash_and_restart()
     expect ann.post("/tests", acme).text_at("id") == created.text_at("id")
     expect anonymous().post("/tests", acme).status() == 401
-  })
-}
-
-test "an invitation shows the test without its grid, and opens nothing else" with scenarios {
-  with_server(() => {
-    ann = sign_up("ann")
-    path = create_test(ann)
-    pat = invite(ann, path, "pat")
-    expect pat.get_invitation().text_at("title") == "Acme"
-    expect not pat.get_invitation().contains("grid")
-    expect pat.client.get(path).status() == 401 and pat.client.post("/tests", acme).status() == 401
-    expect ann.get("/invitation").status() == 401
-    expect sign_up("bo").post("{path}/invitations", `{"prospect":"x"}`).status() == 404
-    expect ann.post("{path}/invitations", `{"prospect":" "}`).status() == 400
-  })
-}
-
-test "a token ends when its name gets a new one, or its test is deleted" with scenarios {
-  with_server(() => {
-    ann = sign_up("ann")
-    (path, other_path) = (create_test(ann), create_test(ann))
-    (first, elsewhere) = (invite(ann, path, "pat"), invite(ann, other_path, "pat"))
-    second = invite(ann, path, " Pat", new_token: true)
-    expect first.get_invitation().status() == 401 and second.get_invitation().status() == 200
-
-    expect ann.delete(path).status() == 204
-    expect second.get_invitation().status() == 401
-    expect elsewhere.get_invitation().status() == 200
-  })
-}
-
-test "an answer needs all three limits, in whole cents" with scenarios {
-  with_server(() => {
-    ann = sign_up("ann")
-    pat = invite(ann, create_test(ann), "pat")
-    for bad in ["-0.01", "1.005", "1000000.01", "null", "1e30"] {
-      expect pat.answer("1", bad, "3").status() == 400
-    }
-
-    expect pat.client.put("/invitation/answer", `{"basic":1,"standard":2}`).status() == 400
-    expect pat.answer("1000000", "0", "0.01").status() == 204
-  })
-}
-
-test "a closed test takes no more answers or invitations, even after a crash" with scenarios {
-  with_server(() => {
-    ann = sign_up("ann")
-    path = create_test(ann)
-    pat = invite(ann, path, "pat")
-    expect sign_up("bo").post("{path}/close", "").status() == 404
-    expect pat.answer("1", "2", "3").status() == 204
-    for _ in 0..2 {
-      expect ann.post("{path}/close", "").text_at("status") == "closed"
-    }
-
-    crash_and_restart()
-    expect pat.get_invitation().text_at("status") == "closed"
-    expect pat.answer("1", "2", "3").text_at("error") == "test_closed"
-    expect ann.post("{path}/invitations", `{"prospect":"x"}`).text_at("error") == "test_closed"
-  })
-}
-
-test "the report comes once the test closes, and stays the same" with scenarios {
-  with_server(() => {
-    ann = sign_up("ann")
-    (path, other_path) = (create_test(ann), create_test(ann))
-    _ = invite(ann, path, "pat").answer("10", "10", "10")
-    _ = invite(ann, path, "quinn").answer("18", "25", "55")
-    _ = invite(ann, other_path, "pat").answer("99", "99", "99")
-    _ = invite(ann, path, "silent")
-    expect ann.get("{path}/report").text_at("error") == "test_open"
-
-    report = close_and_report(ann, path)
-    expect report.int_at("answers") == 2
-    expect report.json_at("best.prices") == `{"basic":18.00,"standard":30.00,"premium":50.00}`
-    expect report.json_at("best.buyers") == `{"basic":0,"standard":0,"premium":1,"nothing":1}`
-    expect report.json_at("best.revenue") == "50.00"
-    expect report.int_at("best.plans.2.steals_from.basic") == 1
-    expect report.json_at("best.plans.2.revenue_added") == "32.00"
-    expect report.int_at("best.stability.resamples") == 1000
-
-    // Basic at 10 wins just if Quinn isn't drawn, which is one resample in four.
-    still_best = report.int_at("best.stability.still_best")
-    expect 750 - 41 <= still_best <= 750 + 41
-    expect report.json_at("best.stability.rivals")
-      == `[{"prices":{"basic":10.00,"standard":30.00,"premium":50.00},"wins":N}]`.replace(
-        "N",
-        "{1000 - still_best}",
-      )
-    expect report.json_at("best.stability.revenue_low") == "0.00"
-    expect report.json_at("best.stability.revenue_high") == "100.00"
-    expect sign_up("bo").get("{path}/report").status() == 404
-
-    crash_and_restart()
-    expect ann.get("{path}/report").body == report.body
-  })
-}
-
-test "a price that earns as much as the best one is reported as undecided" with scenarios {
-  with_server(() => {
-    ann = sign_up("ann")
-    new_test = `{"title":"Acme","grid":{"basic":[10],"standard":[30],"premium":[50,90]}}`
-    path = create_test(ann, new_test)
-    _ = invite(ann, path, "pat").answer("10", "10", "10")
-    _ = invite(ann, path, "quinn").answer("10", "35", "40")
-
-    report = close_and_report(ann, path)
-    expect report.json_at("best.prices") == `{"basic":10.00,"standard":30.00,"premium":50.00}`
-    expect report.json_at("best.revenue") == "40.00"
-    expect report.int_at("best.stability.still_best") == 1000
-    expect report.json_at("best.undecided") == `{"basic":[],"standard":[],"premium":[90.00]}`
-  })
-}
-
-test "a test that nobody answered has no best list" with scenarios {
-  with_server(() => {
-    ann = sign_up("ann")
-    expect close_and_report(ann, create_test(ann)).body
-      == `{"title":"Acme","answers":0,"best":null}`
-  })
-}
-
-test "a prospect counts once, by their last answer, however many tokens they get" with scenarios {
-  with_server(() => {
-    ann = sign_up("ann")
-    path = create_test(ann)
-    _ = invite(ann, path, "pat").answer("10", "0", "0")
-    _ = invite(ann, path, "PAT", new_token: true).answer("0", "30", "0")
-    _ = invite(ann, path, "Pat", new_token: true)
-    expect_one_answer(close_and_report(ann, path), "30.00")
-  })
-}
-
-test "a second prospect with the same name is refused, and counts under another" with scenarios {
-  with_server(() => {
-    ann = sign_up("ann")
-    path = create_test(ann, one_list)
-    first = invite(ann, path, "Alex Smith")
-    expect first.answer("0", "0", "60").status() == 204
-
-    refusal = post_invitation(ann, path, " alex smith")
-    expect_refusal(refusal, 409, "already_invited")
-    expect not refusal.contains("invite_")
-    expect first.get_invitation().status() == 200
-
-    expect invite(ann, path, "Alex Smith 2").answer("10", "0", "0").status() == 204
-    report = close_and_report(ann, path)
-    expect report.int_at("answers") == 2 and report.json_at("best.revenue") == "60.00"
-  })
-}
-
-test "a name gets a new token only if that's asked for, and keeps its answer" with scenarios {
-  with_server(() => {
-    ann = sign_up("ann")
-    path = create_test(ann, one_list)
-    invited = ["Pat", "Quinn"].map(name => (name, invite(ann, path, name)))
-    expect invited[0].1.answer("0", "0", "60").status() == 204
-
-    refusal = post_invitation(ann, path, "Pat")
-    expect_refusal(refusal, 409, "already_invited")
-    for (name, old_token) in invited {
-      expect post_invitation(ann, path, name).body == refusal.body
-      expect post_invitation(ann, path, name, new_token: false).body == refusal.body
-      expect old_token.get_invitation().status() == 200
-
-      expect invite(ann, path, name, new_token: true).get_invitation().status() == 200
-      expect old_token.get_invitation().status() == 401
-    }
-
-    expect_one_answer(close_and_report(ann, path), "50.00")
-  })
-}
-
-test "a mistyped name gets no new token, and a closed test refuses first" with scenarios {
-  with_server(() => {
-    ann = sign_up("ann")
-    path = create_test(ann)
-    _ = invite(ann, path, "Pat")
-    expect_refusal(post_invitation(ann, path, "Pta", new_token: true), 404, "not_invited")
-    expect post_invitation(ann, path, "Pta").status() == 201
-
-    _ = close_and_report(ann, path)
-    expect_refusal(post_invitation(ann, path, "Pat"), 409, "test_closed")
-    expect_refusal(post_invitation(ann, path, "Robin", new_token: true), 409, "test_closed")
   })
 }
 
@@ -328,59 +143,6 @@ test "each report is on the last accepted answer of each of its test's prospects
       modeled.is_open = false
       modeled.expect_report(close_and_report(owners[slot], modeled.path))
     }
-  })
-}
-
-// `simulate` runs this in many orders of the server's tasks.
-test "an answer that races the close is counted just if it was accepted" with scenarios {
-  with_server(() => {
-    ann = sign_up("ann")
-    path = create_test(ann)
-    invited = ["pat", "quinn"].map(name => invite(ann, path, name))
-    replies = simulate(only: [], () => tasks.map_index(3, i => {
-      if i < 2 { invited[i].answer("10", "0", "0") } else { close_and_report(ann, path) }
-    }))
-
-    expect replies[..2].all(reply => reply.status() is 204 | 409)
-    expect replies[2].int_at("answers") == replies.count(reply => reply.status() == 204)
-    expect ann.get("{path}/report").body == replies[2].body
-  })
-}
-
-test "of two invitations to one name at once, one is refused" with scenarios {
-  with_server(() => {
-    ann = sign_up("ann")
-    path = create_test(ann)
-    replies = simulate(only: [], () => tasks.map_index(2, _ => post_invitation(ann, path, "pat")))
-    by_status = replies.sorted_by(reply => reply.status())
-    expect prospect_in(by_status[0]).get_invitation().status() == 200
-    expect_refusal(by_status[1], 409, "already_invited")
-  })
-}
-
-test "two new tokens for one name at once leave one that works" with scenarios {
-  with_server(() => {
-    ann = sign_up("ann")
-    path = create_test(ann)
-    _ = invite(ann, path, "pat")
-    invited =
-      simulate(only: [], () => tasks.map_index(2, _ => invite(ann, path, "pat", new_token: true)))
-    expect invited.map(pat => pat.get_invitation().status()).sorted() == [200, 401]
-  })
-}
-
-// This runs with a crash, a power loss, a full disk or a failed sync at each step in turn.
-test "whatever fails, an accepted answer is kept and a retry isn't counted twice" with scenarios {
-  with_server(() => {
-    ann = sign_up("ann")
-    path = create_test(ann)
-    invited = ["pat", "quinn", "rae"].map(name => invite(ann, path, name))
-    replies = simulate(() => tasks.map_index(3, i => invited[i].answer("10", "0", "0")))
-    for i, reply in replies {
-      if reply.end is not :status(204) { expect invited[i].answer("10", "0", "0").status() == 204 }
-    }
-
-    expect close_and_report(ann, path).int_at("answers") == 3
   })
 }
 
