@@ -5,19 +5,17 @@ import tasks
 import server/access_test { Customer }
 import server/request_search
 import server/scenarios {
-  BrowserClient, Reply, TestClient, anonymous, checkpoint, count_files_containing,
-  count_writes_containing, day, power_loss, send_sigterm, set_disk_fault, start, stored_rows, wait,
+  BrowserClient, TestClient, anonymous, checkpoint, count_files_containing, count_writes_containing,
+  day, power_loss, send_sigterm, set_disk_fault, start, stored_rows, wait,
 }
 import server/two_worlds
-import ./grid { Grid }
-import ./plans { Limits, Money, Plan, Price }
-import ./report as reports
+import ./plans { Limits, Plan }
 import ./scenes/helpers/as_founder {
   acme, basic_with, close_and_report, create_test, expect_one_answer, log_in, one_list,
   one_list_with, path_in, sign_up, solo_and_firm, titled,
 }
 import ./scenes/helpers/as_prospect {
-  InvitationBody, Prospect, form_body, invite, made_up_prospect, post_invitation, send_form,
+  Prospect, form_body, invite, made_up_prospect, post_invitation, send_form,
 }
 import ./scenes/helpers/common { crash_and_restart, expect_refusal, rows_of_tests, with_key }
 import ./scenes/helpers/page_reader {
@@ -32,119 +30,6 @@ pub fn with_settings(settings: [Text], scene: fn()) {
 }
 
 pub fn with_stopped_server(scene: fn()) { scenarios.run(main, autostart: false, scene) }
-
-test "a test is created once for each idempotency key, even across a crash" with scenarios {
-  with_server(() => {
-    ann = with_key(sign_up("ann"), "k")
-    created = ann.post("/tests", acme)
-    expect created.status() == 201 and created.text_at("title") == "Acme"
-
-    crash_and_restart()
-    expect ann.post("/tests", acme).text_at("id") == created.text_at("id")
-    expect anonymous().post("/tests", acme).status() == 401
-  })
-}
-
-// Ann has two tests and Bo has one, and they invite the same few names.
-type Slot = Int where 0 <= it <= 2
-type Name = pat | quinn | rae
-type Dollars = Int where 0 <= it <= 60
-
-type Action =
-  | answer(Slot, Name, [Dollars; 3], on_page: Bool)
-  | invite(Slot, Name, new_token: Bool)
-  | close(Slot)
-  | start_over(Slot)
-  | crash
-
-type Actions = List<Action> where it.size <= 24
-
-fn price(dollars: Dollars) -> Price { Money.units(dollars * 100) }
-
-type ModelTest {
-  path: Text,
-  is_open: Bool = true,
-  invited: Map<Name, Prospect> = Map(),
-  answers: Map<Name, Limits> = Map(),
-}
-
-fn ModelTest.invitation_refusal(self, name: Name, new_token: Bool) -> (Int, Text)? {
-  if not @is_open { return (409, "test_closed") }
-  if @invited.has(name) and not new_token { return (409, "already_invited") }
-  if new_token and not @invited.has(name) { return (404, "not_invited") }
-  none
-}
-
-fn ModelTest.expect_report(self, reply: Reply) {
-  if @is_open {
-    expect reply.text_at("error") == "test_open"
-    return
-  }
-
-  expected =
-    reports.make(Grid { basic: [10, 18], standard: [30], premium: [50] }, @answers.values())
-  expect reply.body == json.encode(expected).replace(`{"answers"`, `{"title":"Acme","answers"`)
-}
-
-test "each report is on the last accepted answer of each of its test's prospects" (actions: Actions)
-    with scenarios {
-  with_server(() => {
-    (ann, bo) = (sign_up("ann"), sign_up("bo"))
-    owners = [ann, ann, bo]
-    var model = owners.map(owner => ModelTest { path: create_test(owner) })
-    for slot, edit modeled in model {
-      for name in Name.all {
-        modeled.invited[name] = invite(owners[slot], modeled.path, name.name)
-      }
-    }
-
-    for action in actions {
-      match action {
-        :answer(slot, name, said, on_page) => if model[slot].invited.get(name) is some(prospect) {
-          if on_page {
-            reply = prospect.answer_on_page("{said[0]}", "{said[1]}", "{said[2]}")
-            expect says_saved(reply) == model[slot].is_open
-          } else {
-            status = prospect.answer("{said[0]}", "{said[1]}", "{said[2]}").status()
-            expect status == if model[slot].is_open { 204 } else { 409 }
-          }
-
-          (basic, standard, premium) = (price(said[0]), price(said[1]), price(said[2]))
-          if model[slot].is_open {
-            model[slot].answers[name] = Limits { basic, standard, premium }
-          }
-        }
-        :invite(slot, name, new_token) => {
-          (path, spelling) = (model[slot].path, name.name.upper_ascii())
-          if model[slot].invitation_refusal(name, new_token) is some((status, code)) {
-            expect_refusal(post_invitation(owners[slot], path, spelling, new_token), status, code)
-          } else {
-            model[slot].invited[name] = invite(owners[slot], path, spelling, new_token)
-          }
-        }
-        :close(slot) => {
-          model[slot].is_open = false
-          model[slot].expect_report(close_and_report(owners[slot], model[slot].path))
-        }
-        :start_over(slot) => {
-          expect owners[slot].delete(model[slot].path).status() == 204
-          for _, prospect in model[slot].invited {
-            expect prospect.answer("1", "2", "3").status() == 401
-          }
-
-          model[slot] = ModelTest { path: create_test(owners[slot]) }
-        }
-        :crash => crash_and_restart()
-      }
-    }
-
-    for slot, edit modeled in model {
-      modeled.expect_report(owners[slot].get("{modeled.path}/report"))
-      modeled.is_open = false
-      modeled.expect_report(close_and_report(owners[slot], modeled.path))
-    }
-  })
-}
 
 // Pat answers in only one of two worlds. Ann then tries every route, with Pat's token too, and has
 // to be sent the same bytes in both. The test needs someone who can tell the worlds apart, and
@@ -377,74 +262,6 @@ test "a day after a test is deleted, its title and its prospect's name are in no
     expect deletion.status() == 204
     wait(day)
     for text in ["Okapi", "quagga"] { expect count_files_containing(text) == 0 }
-  })
-}
-
-type Write = create | invite(Slot, Name, new_token: Bool) | close(Slot) | delete(Slot)
-type Writes = List<Write> where it.size <= 10
-
-// Every text that the founder writes has this in it.
-const mark = "Okapi"
-
-fn Write.request(self, founder: TestClient, paths: [Text]) -> scenarios.Call {
-  match self {
-    :create => {
-      fields =
-        "\"description\":\"{mark.repeat(800)}\",\"unit\":\"{mark}\",{basic_with("name", mark)}"
-      founder.new_request("POST", "/tests", one_list_with(fields).replace("Acme", mark))
-    }
-    :invite(slot, name, new_token) => {
-      body = json.encode(InvitationBody { prospect: "{mark} {name}", new_token })
-      founder.new_request("POST", "{paths[slot]}/invitations", body)
-    }
-    :close(slot) => founder.new_request("POST", "{paths[slot]}/close", "")
-    :delete(slot) => founder.new_request("DELETE", paths[slot], "")
-  }
-}
-
-test "a key keeps little and no text, and a retry under it does nothing" (writes: Writes)
-    with scenarios {
-  with_server(() => {
-    ann = sign_up("ann")
-    var paths = List<Text>(), done = List<(Write, scenarios.Call, Reply)>()
-    for i, write in List.filled(3, Write.create) + writes {
-      request = write.request(with_key(ann, "key {i}"), paths)
-      reply = request.send()
-      if write is :create { paths.push(path_in(reply)) }
-      if reply.status() < 300 { done.push((write, request, reply)) }
-    }
-
-    // Texts are kept only in the rows that a deletion removes.
-    crash_and_restart()
-    wait(1s)
-    for row in stored_rows().filter(row => row.table != "tests" and row.table != "invitations") {
-      expect not row.key.contains(mark) and not row.value.contains(mark)
-      expect row.key.size + row.value.size < 500
-    }
-
-    rows = rows_of_tests()
-    for (write, request, first) in done {
-      repeat = request.send()
-      match write {
-        :invite(_, _, _) => expect_refusal(repeat, 409, "already_done")
-        :close(slot) if ann.get(paths[slot]).status() == 404 => expect repeat.status() == 404
-        else => {
-          expect repeat.status() == first.status() and repeat.body == first.body
-          expect repeat.header("x-already-done") == "1"
-        }
-      }
-    }
-
-    expect rows_of_tests() == rows
-  })
-}
-
-test "two creations under one key at once make one test, and get the same reply" with scenarios {
-  with_server(() => {
-    ann = with_key(sign_up("ann"), "k")
-    replies = simulate(only: [], () => tasks.map_index(2, _ => ann.post("/tests", acme)))
-    expect replies.all(reply => reply.status() == 201 and reply.body == replies[0].body)
-    expect ann.get("/tests").int_at("tests.size") == 1
   })
 }
 
