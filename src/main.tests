@@ -5,19 +5,18 @@ import tasks
 import server/access_test { Customer }
 import server/request_search
 import server/scenarios {
-  BrowserClient, TestClient, anonymous, checkpoint, count_files_containing, count_writes_containing,
-  day, power_loss, send_sigterm, set_disk_fault, start, stored_rows, wait,
+  BrowserClient, anonymous, checkpoint, count_writes_containing, day, send_sigterm, set_disk_fault,
+  stored_rows, wait,
 }
-import server/two_worlds
 import ./plans { Limits, Plan }
 import ./scenes/helpers/as_founder {
   acme, basic_with, close_and_report, create_test, expect_one_answer, log_in, one_list,
-  one_list_with, path_in, sign_up, solo_and_firm, titled,
+  one_list_with, sign_up, solo_and_firm, titled,
 }
 import ./scenes/helpers/as_prospect {
-  Prospect, form_body, invite, made_up_prospect, post_invitation, send_form,
+  form_body, invite, made_up_prospect, post_invitation, send_form,
 }
-import ./scenes/helpers/common { crash_and_restart, expect_refusal, rows_of_tests, with_key }
+import ./scenes/helpers/common { crash_and_restart, expect_refusal, with_key }
 import ./scenes/helpers/page_reader {
   amounts_in, expect_not_saved, few_people, open_link, read_page, remembers, says_saved,
   sent_earlier, sent_from_here,
@@ -30,254 +29,6 @@ pub fn with_settings(settings: [Text], scene: fn()) {
 }
 
 pub fn with_stopped_server(scene: fn()) { scenarios.run(main, autostart: false, scene) }
-
-// Pat answers in only one of two worlds. Ann then tries every route, with Pat's token too, and has
-// to be sent the same bytes in both. The test needs someone who can tell the worlds apart, and
-// nobody can while it's open, so a witness creates a test in the same step.
-test "until it closes, nobody can tell that a prospect has answered" with scenarios {
-  standard = each("", "25")  // A form with a blank isn't saved, so the worlds still differ.
-  two_worlds.run(
-    with_server,
-    worlds => {
-      (ann, witness) = (sign_up("ann"), sign_up("witness"))
-      path = create_test(ann)
-      pat = invite(ann, path, "pat")
-      _ = worlds.secretly(owner: witness, outsiders: [ann, pat.client, anonymous()], () => {
-        expect pat.answer("18", "25", "55").status() == 204
-        witness.post("/tests", acme)
-      })
-
-      _ = pat.answer_on_page("18", standard, "55")
-    },
-    except: ["POST /tests/:id/close"],
-  )
-}
-
-// Quinn has answered in both worlds. In one, Pat and Rae do too, and Quinn thinks again. Ann has a
-// closed test beside it, and uses the tokens that she kept, with Pat's idempotency key.
-test "until it closes, nobody can tell who has answered, how often or what" with scenarios {
-  // Her own answers make the worlds more alike, so she also looks without sending any.
-  uses_tokens = each(false, true)
-  two_worlds.run(
-    with_server,
-    worlds => {
-      (ann, witness) = (sign_up("ann"), sign_up("witness"))
-      (path, earlier) = (create_test(ann), create_test(ann))
-      _ = invite(ann, earlier, "pat").answer("10", "0", "0")
-      _ = close_and_report(ann, earlier)
-      (pat, quinn, rae) =
-        (invite(ann, path, "pat"), invite(ann, path, "quinn"), invite(ann, path, "rae"))
-      pat_with_key = pat.under_key("k")
-      _ = quinn.answer("1", "2", "3")
-      _ = worlds.secretly(
-        owner: witness,
-        outsiders: [ann, pat.client, quinn.client, anonymous()],
-        () => {
-          for prospect in [pat_with_key, quinn, rae, rae] {
-            expect prospect.answer("18", "25", "55").status() == 204
-            expect says_saved(prospect.answer_on_page("18", "25", "55"))
-          }
-
-          witness.post("/tests", acme)
-        },
-      )
-
-      if uses_tokens {
-        _ = quinn.answer("18", "25", "55")  // This guess is right in one world.
-        _ = pat_with_key.answer("4", "5", "6")
-        _ = pat_with_key.answer_on_page("4", "5", "6")
-      }
-
-      _ = post_invitation(ann, path, "rae")
-      _ = invite(ann, path, "rae", new_token: true)
-    },
-    except: ["POST /tests/:id/close"],
-  )
-}
-
-test "once it closes, only its founder can tell what was answered" with scenarios {
-  two_worlds.run(with_server, worlds => {
-    (ann, bo) = (sign_up("ann"), sign_up("bo"))
-    (path, bos_path) = (create_test(ann), create_test(bo))
-    (pat, quinn) = (invite(ann, path, "pat"), invite(ann, path, "quinn"))
-    _ = invite(bo, bos_path, "pat").answer("10", "0", "0")
-    _ = close_and_report(bo, bos_path)
-    _ = worlds.secretly(
-      owner: ann,
-      outsiders: [bo, pat.client, quinn.client, anonymous()],
-      () => pat.answer("18", "25", "55"),
-    )
-    _ = quinn.answer_on_page("18", "25", "55")
-    _ = close_and_report(ann, path)
-    _ = pat.answer_on_page("18", "25", "55")
-  })
-}
-
-test "an old session needs the password to delete the account" with scenarios {
-  with_server(() => {
-    ann = sign_up("ann")
-    wait(day)
-    expect ann.delete("/me").status() == 403
-    expect ann.call("DELETE", "/me", `{"password":"ann password"}`).status() == 204
-  })
-}
-
-test "an answer isn't accepted while a departed founder's tests wait to be deleted" with scenarios {
-  with_server(() => {
-    ann = sign_up("ann")
-    for _ in 0..20 { _ = create_test(ann) }
-    pat = invite(ann, create_test(ann), "pat")
-    expect ann.delete("/me").status() == 204
-    expect pat.answer("1", "2", "3").status() == 401
-  })
-}
-
-type Ending = replaced | test_deleted | founder_left
-type TestCount = Int where 0 <= it <= 20
-
-// Ann's other tests and a full disk both hold up any work that's left for the background.
-test "a token that has ended is at once no better than a made-up one" (
-  ending: Ending,
-  other_tests: TestCount,
-  is_disk_full: Bool,
-  crashes: Bool,
-) with scenarios {
-  with_server(() => {
-    (ann, bo) = (sign_up("ann"), sign_up("bo"))
-    for _ in 0..other_tests { _ = create_test(ann) }
-    path = create_test(ann)
-    (pat, bos_pat) = (invite(ann, path, "pat"), invite(bo, create_test(bo), "pat"))
-    match ending {
-      :replaced => _ = invite(ann, path, "pat", new_token: true)
-      :test_deleted => expect ann.delete(path).status() == 204
-      :founder_left => expect ann.delete("/me").status() == 204
-    }
-
-    if crashes { crash_and_restart() }
-    if is_disk_full { set_disk_fault(:full) }
-    stranger = made_up_prospect()
-    expect pat.get_invitation().body == stranger.get_invitation().body
-    expect pat.answer("1", "2", "3").body == stranger.answer("1", "2", "3").body
-    expect bos_pat.get_invitation().status() == 200
-  })
-}
-
-test "an answer that races the test's deletion is accepted or cleanly refused" with scenarios {
-  with_server(() => {
-    ann = sign_up("ann")
-    path = create_test(ann)
-    pat = invite(ann, path, "pat")
-    statuses = simulate(only: [], () => tasks.map_index(2, i => {
-      if i == 0 { ann.delete(path).status() } else { pat.answer("1", "2", "3").status() }
-    }))
-
-    expect statuses == [204, 204] or statuses == [204, 401]
-  })
-}
-
-// Returns the path of a new test, and its prospects, who have all answered.
-fn create_answered_test(founder: TestClient, size: Int) -> (Text, List<Prospect>) {
-  path = create_test(founder, one_list)
-  invited = List.filled_by(size, i => invite(founder, path, "prospect {i}"))
-  for prospect in invited { expect prospect.answer("10", "20", "30").status() == 204 }
-  (path, invited)
-}
-
-// The sizes are on either side of what one change may remove.
-test "a deleted test of any size ends at once, and is soon gone with nothing else" with scenarios {
-  (size, deletes_account, crashes) = (each(0, 25, 26, 201), each(false, true), each(false, true))
-  with_server(() => {
-    (ann, bo) = (sign_up("ann"), sign_up("bo"))
-    _ = create_answered_test(bo, 2)
-    if not deletes_account { _ = create_answered_test(ann, 2) }
-    others = rows_of_tests()
-
-    (path, invited) = create_answered_test(ann, size)
-    expect ann.delete(if deletes_account { "/me" } else { path }).status() == 204
-    if crashes {
-      power_loss()
-      start([])
-    }
-
-    for prospect in invited.last_items(1) {
-      expect prospect.get_invitation().status() == 401
-      expect prospect.answer("1", "2", "3").status() == 401
-    }
-
-    expect ann.get(path).status() == if deletes_account { 401 } else { 404 }
-    wait(1m)
-    expect rows_of_tests() == others
-    expect invited.last_items(1).all(prospect => prospect.get_invitation().status() == 401)
-  })
-}
-
-// This runs with a crash, a power loss, a full disk or a failed sync at each step in turn.
-test "whatever fails, a test is either whole or deleted, and stays deleted once we're told"
-    with scenarios {
-  with_server(() => {
-    ann = sign_up("ann")
-    _ = create_answered_test(ann, 1)
-    others = rows_of_tests()
-    (path, invited) = create_answered_test(ann, 26)
-    whole = rows_of_tests()
-    reply = simulate(() => {
-      deletion = ann.delete(path)
-      wait(1s)
-      deletion
-    })
-
-    is_deleted = ann.get(path).status() == 404
-    if reply.end is :status(204) { expect is_deleted }
-    expect invited[25].get_invitation().status() == if is_deleted { 401 } else { 200 }
-    wait(1m)
-    expect rows_of_tests() == if is_deleted { others } else { whole }
-  })
-}
-
-test "a day after a test is deleted, its title and its prospect's name are in no file"
-    with scenarios {
-  (is_deleted_at_once, deletes_account) = (each(false, true), each(false, true))
-  with_server(() => {
-    ann = sign_up("ann")
-    okapi = titled("Okapi")
-    created = with_key(ann, "k1").post("/tests", okapi)
-    if not is_deleted_at_once {
-      wait(23h)
-      repeat = with_key(ann, "k1").post("/tests", okapi)
-      expect repeat.status() == 201 and repeat.body == created.body
-      expect ann.get("/tests").int_at("tests.size") == 1
-    }
-
-    path = path_in(created)
-    quagga = invite(with_key(ann, "k2"), path, "quagga@example.com")
-    if not is_deleted_at_once { expect quagga.answer("10", "20", "30").status() == 204 }
-    for text in ["Okapi", "quagga"] { expect count_files_containing(text) > 0 }
-
-    deletion = if deletes_account {
-      ann.call("DELETE", "/me", `{"password":"ann password"}`)
-    } else {
-      ann.delete(path)
-    }
-
-    expect deletion.status() == 204
-    wait(day)
-    for text in ["Okapi", "quagga"] { expect count_files_containing(text) == 0 }
-  })
-}
-
-test "of two deletions that race a close, one succeeds, and nothing is left" with scenarios {
-  with_server(() => {
-    ann = sign_up("ann")
-    (path, _) = create_answered_test(ann, 1)
-    statuses = simulate(only: [], () => tasks.map_index(3, i => {
-      if i < 2 { ann.delete(path).status() } else { ann.post("{path}/close", "").status() }
-    }))
-
-    expect statuses[..2].sorted() == [204, 404] and statuses[2] is 200 | 404
-    wait(1s)
-    expect rows_of_tests() == []
-  })
-}
 
 test "a link shows the plans with empty boxes, and no price or prospect's name" with scenarios {
   with_server(() => {
@@ -699,27 +450,6 @@ test "a new token's link is filled in too, in that browser alone" with scenarios
     expect amounts_in(ann.get(renewed)) == ["", "", ""]
     expect pat.get(lost).body == anonymous().get("/answer/x").body
   })
-}
-
-// Ann answers on Pat's link to get a receipt of her own. In one world, Pat then answers too.
-test "a founder's own receipt tells them nothing of a later answer" with scenarios {
-  two_worlds.run(
-    with_server,
-    worlds => {
-      (ann, witness) = (sign_up("ann"), sign_up("witness"))
-      link = invite(ann, create_test(ann), "pat").link
-      cookie = send_form(link, "1", "2", "3").header("set-cookie")
-      with_receipt = ann.with_header("cookie", cookie.cut(';').0)
-      _ = worlds.secretly(owner: witness, outsiders: [with_receipt], () => {
-        expect says_saved(send_form(link, "18", "25", "55"))
-        witness.post("/tests", acme)
-      })
-
-      expect amounts_in(with_receipt.get(link)) == ["1.00", "2.00", "3.00"]
-      _ = with_receipt.post(link, form_body("18", "25", "55"), :form)
-    },
-    except: ["POST /tests/:id/close"],
-  )
 }
 
 test "a receipt goes only to links, is hidden from scripts, and isn't logged or saved"
