@@ -2,7 +2,7 @@
 import tasks
 import server/scenarios
 import ../main { with_server }
-import ./helpers/as_founder { close_and_report, create_test, expect_one_answer, sign_up }
+import ./helpers/as_founder { close_and_report, create_test, expect_one_answer, one_list, sign_up }
 import ./helpers/as_prospect { invite }
 import ./helpers/common { crash_and_restart }
 
@@ -136,5 +136,24 @@ test "a test that nobody answered has no best list" with scenarios {
     ann = sign_up("ann")
     expect close_and_report(ann, create_test(ann)).body
       == `{"title":"Acme","answers":0,"best":null}`
+  })
+}
+
+test "a free plan has buyers, and adds less than nothing if it steals one" with scenarios {
+  with_server(() => {
+    ann = sign_up("ann")
+    path = create_test(ann, one_list.replace("[10]", "[0]"))
+    answers = [("0", "0", "0"), ("10", "0", "0"), ("0", "35", "0"), ("20", "35", "60")]
+    for i, (basic, standard, premium) in answers {
+      expect invite(ann, path, "prospect {i}").answer(basic, standard, premium).status() == 204
+    }
+
+    report = close_and_report(ann, path)
+    expect report.json_at("best.buyers") == `{"basic":3,"standard":1,"premium":0,"nothing":0}`
+    expect report.json_at("best.revenue") == "30.00"
+    expect report.json_at("best.plans.0.steals_from")
+      == `{"basic":0,"standard":0,"premium":1,"nothing":2}`
+    expect report.json_at("best.plans.0.revenue_stolen") == "50.00"
+    expect report.json_at("best.plans.0.revenue_added") == "-50.00"
   })
 }

@@ -2,7 +2,7 @@
 import server/scenarios
 import ../main { with_server }
 import ./helpers/as_founder {
-  acme, basic_with, create_test, one_list_with, path_in, sign_up, solo_and_firm, titled,
+  acme, basic_with, create_test, one_list, one_list_with, path_in, sign_up, solo_and_firm, titled,
 }
 import ./helpers/as_prospect { invite, post_invitation }
 
@@ -128,5 +128,30 @@ test "a title or a name is taken just if it has more than spaces" (padding: Padd
     }
 
     if has_word { expect replies[0].text_at("title") == text }
+  })
+}
+
+test "a title, a description and a prospect's name are limited in characters" with scenarios {
+  (extra, status) = each((0, 201), (1, 400))
+  (short, long) = ("é".repeat(200 + extra), "é".repeat(4_000 + extra))
+  with_server(() => {
+    ann = sign_up("ann")
+    expect ann.post("/tests", titled(short)).status() == status
+    expect ann.post("/tests", one_list_with("\"description\":\"{long}\"")).status() == status
+    expect post_invitation(ann, create_test(ann, one_list), short).status() == status
+  })
+}
+
+test "a founder with 100 tests can create another as soon as they delete one" with scenarios {
+  with_server(() => {
+    ann = sign_up("ann")
+    paths = List.filled_by(100, _ => create_test(ann, one_list))
+    refusal = ann.post("/tests", one_list)
+    expect refusal.status() == 409
+      and refusal.contains("You have too many tests. Delete one first.")
+
+    expect ann.delete(paths[0]).status() == 204
+    expect ann.post("/tests", one_list).status() == 201
+    expect ann.get("/tests").int_at("tests.size") == 100
   })
 }

@@ -3,8 +3,11 @@ import json
 import tasks
 import server/scenarios { Reply, TestClient, anonymous, stored_rows, wait }
 import ../main { with_server }
-import ./helpers/as_founder { acme, basic_with, one_list_with, path_in, sign_up }
-import ./helpers/as_prospect { InvitationBody, invite }
+import ./helpers/as_founder {
+  acme, basic_with, close_and_report, create_test, expect_one_answer, one_list, one_list_with,
+  path_in, sign_up,
+}
+import ./helpers/as_prospect { InvitationBody, invite, post_invitation }
 import ./helpers/common { crash_and_restart, expect_refusal, rows_of_tests, with_key }
 
 test "a test is created once for each idempotency key, even across a crash" with scenarios {
@@ -87,5 +90,47 @@ test "a key keeps little and no text, and a retry under it does nothing" (writes
     }
 
     expect rows_of_tests() == rows
+  })
+}
+
+test "a key is refused for any other request, though another founder may use it" with scenarios {
+  with_server(() => {
+    (ann, bo) = (sign_up("ann"), sign_up("bo"))
+    under_k = with_key(ann, "k")
+    path = create_test(under_k, one_list)
+    others = [
+      under_k.post("/tests", one_list.replace("Acme", "Bolt")),
+      under_k.post("{path}/close", ""),
+      under_k.delete(path),
+    ]
+
+    for reply in others { expect_refusal(reply, 409, "key_reused") }
+    expect ann.get("/tests").int_at("tests.size") == 1 and ann.get(path).text_at("status") == "open"
+
+    bos = with_key(bo, "k").post("/tests", one_list)
+    expect bos.status() == 201 and path_in(bos) != path and bo.get(path_in(bos)).status() == 200
+  })
+}
+
+test "a refused request doesn't use up its key" with scenarios {
+  with_server(() => {
+    ann = sign_up("ann")
+    (path, under_r) = (create_test(ann, one_list), with_key(ann, "r"))
+    expect_refusal(post_invitation(under_r, path, "Pat", new_token: true), 404, "not_invited")
+    _ = invite(ann, path, "Pat")
+    expect post_invitation(under_r, path, "Pat", new_token: true).status() == 201
+  })
+}
+
+test "an answer's key is ignored, so a late retry replaces a newer answer" with scenarios {
+  with_server(() => {
+    ann = sign_up("ann")
+    path = create_test(ann, one_list)
+    pat = invite(ann, path, "Pat")
+    for (key, premium) in [("a", "0"), ("b", "60"), ("a", "0")] {
+      expect pat.under_key(key).answer("10", "0", premium).status() == 204
+    }
+
+    expect_one_answer(close_and_report(ann, path), "10.00")
   })
 }

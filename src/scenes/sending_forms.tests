@@ -67,6 +67,16 @@ test "an answer by the API replaces one from the page" with scenarios {
   })
 }
 
+test "an old form that's sent again replaces a newer answer" with scenarios {
+  with_server(() => {
+    ann = sign_up("ann")
+    path = create_test(ann, one_list)
+    link = invite(ann, path, "pat").link
+    for premium in ["0", "60", "0"] { expect says_saved(send_form(link, "10", "0", premium)) }
+    expect_one_answer(close_and_report(ann, path), "10.00")
+  })
+}
+
 test "a form that's sent after the close isn't saved" with scenarios {
   with_server(() => {
     ann = sign_up("ann")
@@ -90,6 +100,22 @@ test "a form whose token has ended isn't saved" with scenarios {
     expect open_link(invite(ann, path, "pat", new_token: true).link).boxes.size == 3
     expect_not_saved(send_form(link, "10", "0", "0"), "This link doesn't work")
     expect_one_answer(close_and_report(ann, path), "50.00")
+  })
+}
+
+test "an ended link is reported before a closed test, and that before a wrong amount"
+    with scenarios {
+  with_server(() => {
+    ann = sign_up("ann")
+    path = create_test(ann, one_list)
+    lost = invite(ann, path, "Pat").link
+    renewed = invite(ann, path, "Pat", new_token: true).link
+    _ = close_and_report(ann, path)
+
+    (at_lost, at_renewed) = (send_form(lost, "x", "0", "0"), send_form(renewed, "x", "0", "0"))
+    expect at_lost.status() == 404 and at_renewed.status() == 409
+    expect_not_saved(at_lost, "This link doesn't work")
+    expect_not_saved(at_renewed, "This test has closed")
   })
 }
 

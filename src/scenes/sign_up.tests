@@ -64,6 +64,22 @@ test "a join code that isn't text is wrong, and a form may have the right one" w
   })
 }
 
+test "a sign-up whose join code can't be read is refused, and saves nothing" with scenarios {
+  with_join_code(() => {
+    rows = stored_rows()
+    for body in ["\{", ""] {
+      expect_refusal(anonymous().post("/join", body), 403, "bad_join_code")
+    }
+
+    for body in ["[]", "null"] { expect anonymous().post("/join", body).status() == 415 }
+    expect anonymous().post("/join", " ".repeat(70_000)).status() == 413
+
+    as_xml = anonymous().with_header("content-type", "application/xml")
+    expect as_xml.call_with_bytes("POST", "/join", "<a/>").status() == 415
+    expect stored_rows() == rows
+  })
+}
+
 test "with no join code set, one that's sent is ignored" with scenarios {
   with_server(() => { expect post_join("bolt", "anything").status() == 200 })
 }
