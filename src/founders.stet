@@ -12,13 +12,11 @@ import server/verbs { Verbs }
 import ./access
 import ./grid { Grid }
 import ./links
-import ./plan_texts { NewPlans, PlanTexts, Unit }
+import ./plan_texts { NewPlans, PlanTexts }
 import ./report { Report }
 import ./retries
-import ./state {
-  clean_up_deleted, database, Description, Invitation, PriceTest, ProspectName, State, Status,
-  Title,
-}
+import ./state { clean_up_deleted, database, Invitation, PriceTest, State, Status }
+import ./texts { Description, NewTitle, ProspectName, Unit }
 
 pub fn add_routes(edit router: http.Router<Text>) {
   // The longest texts take 89 KB if each character is sent as a pair of JSON escapes.
@@ -60,9 +58,6 @@ fn test_reply(id: Str, price_test: PriceTest) -> TestReply {
     status: price_test.status,
   }
 }
-
-// A stored Title may be all spaces, since earlier releases took those.
-pub type NewTitle = Title where not unicode.trim(it).is_empty(), "must have 1 to 200 characters"
 
 pub data NewTest is Json {
   title: NewTitle,

@@ -3,13 +3,7 @@ import error
 import json { Json }
 import unicode
 import ./plans { Plan }
-
-pub type Unit = Text where it.char_count() <= 40
-
-pub type PlanName = Text
-  where it.char_count() <= 60 and not unicode.trim(it).is_empty(), "must have 1 to 60 characters"
-
-pub type PlanDescription = Text where it.char_count() <= 1_000
+import ./texts { PlanDescription, PlanName }
 
 pub data PlanText { name: PlanName, description: PlanDescription = "" }
 

@@ -10,8 +10,9 @@ import server/saved_state { Tx }
 import server/store
 import ./access
 import ./grid { Grid }
-import ./plan_texts { PlanTexts, Unit }
+import ./plan_texts { PlanTexts }
 import ./plans { Limits }
+import ./texts { Description, ProspectName, Title, Unit }
 
 const max_tests_per_founder = 100
 const max_invitations_per_test = 5_000
@@ -19,9 +20,6 @@ const max_invitations_per_founder = 20_000
 
 // A change needs memory for each row that it removes, and a full server has little to spare.
 const max_removals_per_table = 25
-
-pub type Title = Text where 1 <= it.char_count() <= 200
-pub type Description = Text where it.char_count() <= 4_000
 
 pub type Status = open | closed
 
@@ -40,9 +38,6 @@ pub type TestKey = (Text, Text)
 
 // A test's key, and then the id that the prospect signs in as.
 pub type ProspectKey = (Text, Text, Text)
-
-pub type ProspectName = Text
-  where it.char_count() <= 200 and not unicode.trim(it).is_empty(), "must have 1 to 200 characters"
 
 pub data Invitation { name: ProspectName, token_hash: Text }
 
