@@ -2,6 +2,9 @@
 // batches, so that it works however full the server is.
 part of state
 
+// A change needs memory for each row that it removes, and a full server has little to spare.
+const max_removals_per_table = 25
+
 // A deleted test that may still have invitations or answers.
 pub data DeletedTest { next_batch: Moment }
 
@@ -39,6 +42,8 @@ fn State.remove_batch(edit self, key: TestKey) {
   if @invitations.count_under(key) == 0 and @answers.count_under(key) == 0 {
     @deleted_tests.remove(key)
   } else {
+    // `when_due` discards a step that leaves its row's time as it was. Moving it so little leaves
+    // the next batch due at once.
     _ = @deleted_tests.update(key, deleted => { deleted.next_batch += 1ms })
   }
 }

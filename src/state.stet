@@ -1,5 +1,5 @@
-// The stored data, and the rules that every change to it has to pass.
-part answers, deletion
+// The stored data, and the list of rules that every change to it has to pass.
+part answers, deletion, state_rules
 
 import error
 import unicode
@@ -13,13 +13,6 @@ import ./grid { Grid }
 import ./plan_texts { PlanTexts }
 import ./plans { Limits }
 import ./texts { Description, ProspectName, Title, Unit }
-
-const max_tests_per_founder = 100
-const max_invitations_per_test = 5_000
-const max_invitations_per_founder = 20_000
-
-// A change needs memory for each row that it removes, and a full server has little to spare.
-const max_removals_per_table = 25
 
 pub type Status = open | closed
 
@@ -94,118 +87,56 @@ pub State is saved_state.Stored {
     if @prospect_with_token(token_hash) is none { fail error.new(401, code: "invitation_ended") }
   }
 
-  // This runs after every change. If a rule is broken, nothing is saved.
+  // This runs after every change. If a rule is broken, nothing is saved. state_rules.stet says what
+  // each one tests. A `proved require` only covers the routes if it's written here.
   fn rules(before: State, after: State, edit tx: Tx) {
     // A new table won't compile until it's listed here.
-    State { tests, invitations, answers, deleted_tests } = after
+    State { tests: _, invitations: _, answers: _, deleted_tests: _ } = after
 
-    only_own_tests = tests.all_changes(before.tests, ((founder, _), _, _) => founder == tx.user_id)
-    kept_only_own_tests = tx.keeps_rule("only its founder changes a test", only_own_tests)
-    proved require kept_only_own_tests
+    kept_own_tests = tx.keeps_rule(
+      "only its founder changes a test",
+      changes_only_own_tests(before, after, tx.user_id),
+    )
+    proved require kept_own_tests
 
-    only_own_invitations =
-      invitations.all_changes(before.invitations, ((founder, _, _), _, _) => founder == tx.user_id)
-    kept_only_own_invitations =
-      tx.keeps_rule("only its founder invites to a test", only_own_invitations)
-    proved require kept_only_own_invitations
+    kept_own_invitations = tx.keeps_rule(
+      "only its founder invites to a test",
+      changes_only_own_invitations(before, after, tx.user_id),
+    )
+    proved require kept_own_invitations
 
-    tests_only_close = tests.all_changes(before.tests, (_, old_test, new_test) => {
-      match (old_test, new_test) {
-        (some(was), some(now)) => now == PriceTest { ..was, status: now.status }
-          and (was.status is :open or now.status is :closed)
-        _ => true
-      }
-    })
-
-    kept_tests_only_close =
-      tx.keeps_rule("a test keeps its grid and its texts, and never reopens", tests_only_close)
+    kept_tests_only_close = tx.keeps_rule(
+      "a test keeps its grid and its texts, and never reopens",
+      tests_only_close(before, after),
+    )
     proved require kept_tests_only_close
 
-    answers_are_sealed = answers.all_changes(
-      before.answers,
-      ((founder, test_id, prospect), _, answer) => {
-        match answer {
-          some(sealed) => prospect == tx.user_id
-            and sealed.owner == test_id
-            and tests.get((founder, test_id))?.status == :open
-          none => not tests.has((founder, test_id))
-        }
-      },
-    )
-
-    kept_answers_are_sealed = tx.keeps_rule(
+    kept_own_answer = tx.keeps_rule(
       "only its prospect changes an answer, until the test closes",
-      answers_are_sealed,
+      writes_only_own_open_answer(before, after, tx.user_id),
     )
-    proved require kept_answers_are_sealed
+    proved require kept_own_answer
 
-    // The next three rules, with the unique index on names, give each name one answer in a test.
-    only_invited_answer = answers.all_changes(
-      before.answers,
-      (key, _, answer) => answer is none or invitations.has(key),
-    )
-    kept_only_invited_answer =
-      tx.keeps_rule("only those invited to a test answer it", only_invited_answer)
-    proved require kept_only_invited_answer
+    kept_only_invited =
+      tx.keeps_rule("only those invited to a test answer it", only_invited_answer(before, after))
+    proved require kept_only_invited
 
-    invitations_last = invitations.all_changes(
-      before.invitations,
-      ((founder, test_id, _), old_one, new_one) => {
-        match new_one {
-          some(now) => tests.get((founder, test_id))?.status == :open
-            and (old_one is not some(was)
-              or unicode.name_key(now.name) == unicode.name_key(was.name))
-          none => not tests.has((founder, test_id))
-        }
-      },
-    )
     kept_invitations_last = tx.keeps_rule(
       "an invitation is made while its test is open, keeps its name, and lasts as long as the test",
-      invitations_last,
+      invitations_last(before, after),
     )
     proved require kept_invitations_last
 
-    nothing_left_behind = tests.all_changes(
-      before.tests,
-      (key, _, now) => now is not none or deleted_tests.has(key),
-    )
-      and deleted_tests.all_changes(before.deleted_tests, (key, _, now) => match now {
-        some(_) => not tests.has(key)
-        none => invitations.count_under(key) == 0 and answers.count_under(key) == 0
-      })
-
-    kept_nothing_left_behind = tx.keeps_rule(
+    kept_listed = tx.keeps_rule(
       "a deleted test is listed for cleaning up until it has no invitations or answers",
-      nothing_left_behind,
+      deleted_tests_stay_listed(before, after),
     )
-    proved require kept_nothing_left_behind
+    proved require kept_listed
 
     tx.guard_rule(
       "a change removes few enough rows to work on a full server",
-      before.tests.size() - tests.size() <= max_removals_per_table
-        and before.invitations.size() - invitations.size() <= max_removals_per_table
-        and before.answers.size() - answers.size() <= max_removals_per_table,
+      removes_few_rows(before, after),
     )
-
-    // A request may run into these, so they're checked and not proved.
-    tx.guard_rule(
-      "a founder's tests are within the quota",
-      tests.count_under(tx.user_id) <= max_tests_per_founder,
-      message: "You have too many tests. Delete one first.",
-    )
-
-    tx.guard_rule(
-      "a test's invitations are within the quota",
-      invitations.all_changes(before.invitations, ((founder, test_id, _), _, _) => {
-        invitations.count_under((founder, test_id)) <= max_invitations_per_test
-      }),
-      message: "This test has too many invitations.",
-    )
-
-    tx.guard_rule(
-      "a founder's invitations are within the quota",
-      invitations.count_under(tx.user_id) <= max_invitations_per_founder,
-      message: "You have too many invitations. Delete a test first.",
-    )
+    guard_quotas(before, after, edit tx)
   }
 }

@@ -130,7 +130,7 @@ test "an invitation keeps its name, and lasts as long as its test" {
   expect not open.allows("ann", state => state.invitations.remove(pat))
 }
 
-test "a test isn't deleted without its invitations and its answers" {
+test "a test isn't removed without being listed for cleaning up" {
   expect not with_open_test().allows("ann", state => {
     state.tests.remove(anns_test)
     if each(true, false) { state.invitations.clear() } else { state.answers.clear() }
@@ -159,7 +159,7 @@ test "a deleted test's invitations can't be used while they wait to be removed" 
 type Headcount = Int where 0 <= it <= 110
 
 // The number of batches depends only on how many were invited.
-test "deleting a test leaves nothing of it behind" (invited: Headcount, silent: Headcount) {
+test "a deleted test's batches remove all of its rows" (invited: Headcount, silent: Headcount) {
   var state = State {}
   state.tests.put(anns_test, sample)
   for i in 0..invited {
