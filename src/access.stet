@@ -1,6 +1,6 @@
 // Who may see what.
 import error
-import ./state { PriceTest, ProspectKey, State }
+import ./state { PriceTest, State }
 
 // Another founder's test gets 404, as if it didn't exist.
 pub fn own_test(state: State, founder: Str, id: Str) -> PriceTest {
@@ -13,24 +13,24 @@ pub fn own_test(state: State, founder: Str, id: Str) -> PriceTest {
   error.found(state.tests.get((founder, id)))
 }
 
-// Returns the prospect's key, and the one test that they were invited to, unless it's deleted.
-pub fn invitation(state: State, prospect: Str) -> (ProspectKey, PriceTest) {
-  claim every key: ProspectKey {
-    if key.2 == prospect
-        and state.invitations.row(key) is not none
-        and state.tests.row((key.0, key.1)) is not none {
+pub data InvitedTest { founder: Text, id: Text, price_test: PriceTest }
+
+// Returns the one test that the prospect was invited to, unless it's deleted.
+pub fn invitation(state: State, prospect: Str) -> InvitedTest {
+  claim every founder: Text, id: Text {
+    if state.invitations.row((founder, id, prospect)) is not none
+        and state.tests.row((founder, id)) is not none {
       succeeds
     }
   }
 
   claim if succeeds {
-    (result.0).2 == prospect
-      and state.invitations.row(result.0) is not none
-      and state.tests.row(((result.0).0, (result.0).1)) == result.1
+    state.invitations.row((result.founder, result.id, prospect)) is not none
+      and state.tests.row((result.founder, result.id)) == result.price_test
   }
 
-  (key, _) = error.found(state.invitations.find(it => it.prospect, prospect))
-  (key, error.found(state.tests.get((key.0, key.1))))
+  ((founder, id, _), _) = error.found(state.invitations.find(it => it.prospect, prospect))
+  InvitedTest { founder, id, price_test: error.found(state.tests.get((founder, id))) }
 }
 
 pub fn check_open(price_test: PriceTest) {

@@ -2,20 +2,21 @@
 part of state
 
 pub spec fn State.has_answer(self, key: ProspectKey, limits: Limits) -> Bool {
-  @answers.row(key) == Private(key.1, limits)
+  (_, test_id, _) = key
+  @answers.row(key) == Private(test_id, limits)
 }
 
 // A later answer replaces an earlier one.
-pub fn State.save_answer(edit self, key: ProspectKey, limits: Limits) {
+pub fn State.save_answer(edit self, founder: Str, test_id: Str, prospect: Str, limits: Limits) {
   // An open test always takes it. It's saved as it was given, and nobody else's changes.
-  claim succeeds == ((old self).tests.row((key.0, key.1))?.status == :open)
+  claim succeeds == ((old self).tests.row((founder, test_id))?.status == :open)
   claim if succeeds {
-    @has_answer(key, limits) and @answers.differs_only_at(old @answers, key)
+    @has_answer((founder, test_id, prospect), limits)
+      and @answers.differs_only_at(old @answers, (founder, test_id, prospect))
   }
 
-  (founder, test_id, _) = key
   access.check_open(access.own_test(self, founder, test_id))
-  @answers.put(key, Private(test_id, limits))
+  @answers.put((founder, test_id, prospect), Private(test_id, limits))
 }
 
 // Returns the key of each answer to this test, once, and of no other test's.

@@ -54,7 +54,8 @@ pub fn clean_up_deleted(operator: saved_state.Operator) {
     database,
     state => state.deleted_tests.times(it => it.next_batch),
     (state, tx, key) => {
-      tx.act_for(operator, key.0)
+      (founder, _) = key
+      tx.act_for(operator, founder)
       tx.allow_when_full()
       state.remove_batch(key)
     },

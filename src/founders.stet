@@ -113,7 +113,7 @@ pub fn list_tests(state: State, founder: Str) -> TestsReply {
   }
 
   rows = state.tests.all().under(founder).to_list()
-  TestsReply { tests: rows.map(((key, price_test)) => test_reply(key.1, price_test)) }
+  TestsReply { tests: rows.map((((_, id), price_test)) => test_reply(id, price_test)) }
 }
 
 fn show(caller: SignedIn<Text>, request: Request, id: Str) -> TestReply {

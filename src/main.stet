@@ -39,7 +39,9 @@ fn add_routes(edit router: http.Router<Text>) {
 
   // A store that's short of memory refuses to add a row but will replace one, which would show who
   // has answered. So a route has to settle whether there's room first, and alike for everyone.
-  claim before state.State.save_answer(_, _, _) { config.has_memory_for_growth(_) returned true }
+  claim before state.State.save_answer(_, _, _, _, _) {
+    config.has_memory_for_growth(_) returned true
+  }
 
   // No page says that an answer is saved until that same request has saved it.
   claim before pages.saved(_) { prospects.answer(_, _) returned _ }

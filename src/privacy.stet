@@ -115,9 +115,11 @@ pub fn only_asking_ends_a_token(
 ) -> ProofOnly<Bool> fails nothing {
   claim result
 
+  (founder, test_id, _) = key
   was = state.invitations.get(key) else return proof_only(true)
   _ = outcome_of(edit state, caller, call)
   proof_only(
-    state.invitations.row(key) == was or (caller.id == key.0 and call.asks_to_end(key.1, was.name)),
+    state.invitations.row(key) == was
+      or (caller.id == founder and call.asks_to_end(test_id, was.name)),
   )
 }

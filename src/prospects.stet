@@ -11,7 +11,7 @@ import server/credentials
 import server/http { Request, SignedIn }
 import server/rules
 import server/verbs { Verbs }
-import ./access
+import ./access { InvitedTest }
 import ./plan_texts { PlanTexts }
 import ./plans { Limits, Price }
 import ./state { database, State, Status }
@@ -51,7 +51,7 @@ fn show(caller: SignedIn<Text>, request: Request) -> InvitationReply {
 
 pub fn show_invitation(state: State, prospect: Str) -> InvitationReply {
   // They're shown the test that they were invited to, and no other.
-  claim if access.invitation(state, prospect) returns (_, own) {
+  claim if access.invitation(state, prospect) returns InvitedTest { price_test: own, .. } {
     succeeds
       and result.title == own.title
       and result.description == own.description
@@ -62,7 +62,7 @@ pub fn show_invitation(state: State, prospect: Str) -> InvitationReply {
     fails
   }
 
-  (_, price_test) = access.invitation(state, prospect)
+  InvitedTest { price_test, .. } = access.invitation(state, prospect)
   InvitationReply {
     title: price_test.title,
     description: price_test.description,
@@ -92,10 +92,10 @@ pub fn answer(caller: SignedIn<Text>, given: Answer) {
 
 pub fn take_answer(edit state: State, prospect: Str, given: Answer) {
   // It's accepted just if their test is open, and is then their answer to that test.
-  claim if access.invitation(old state, prospect) returns (key, price_test) {
+  claim if access.invitation(old state, prospect) returns InvitedTest { founder, id, price_test } {
     succeeds == (price_test.status is :open)
       and if succeeds {
-        state.has_answer(key, Limits {
+        state.has_answer((founder, id, prospect), Limits {
           basic: given.basic,
           standard: given.standard,
           premium: given.premium,
@@ -105,8 +105,8 @@ pub fn take_answer(edit state: State, prospect: Str, given: Answer) {
     fails
   }
 
-  (key, _) = access.invitation(state, prospect)
-  state.save_answer(key, Limits {
+  invited = access.invitation(state, prospect)
+  state.save_answer(invited.founder, invited.id, prospect, Limits {
     basic: given.basic,
     standard: given.standard,
     premium: given.premium,

@@ -26,11 +26,12 @@ pub data PriceTest {
   plans: PlanTexts = PlanTexts {},
 }
 
-// The founder's id, and then the test's.
-pub type TestKey = (Text, Text)
+// Keys are tuples, so that a table can count or walk the rows under one founder or one test. Take
+// one apart by the names that are given here.
+pub type TestKey = (Text, Text)  // (founder, test_id)
 
-// A test's key, and then the id that the prospect signs in as.
-pub type ProspectKey = (Text, Text, Text)
+// A prospect signs in as the last part.
+pub type ProspectKey = (Text, Text, Text)  // (founder, test_id, prospect)
 
 pub data Invitation { name: ProspectName, token_hash: Text }
 
@@ -69,10 +70,11 @@ pub fn State.prospect_with_token(self, token_hash: Str) -> ProspectKey? {
   claim if result is some(key) { @invitations.row(key)?.token_hash == token_hash }
 
   // Nor does it find one that's left over from a deleted test.
-  claim if result is some(key) { @tests.row((key.0, key.1)) is not none }
+  claim if result is some((founder, test_id, _)) { @tests.row((founder, test_id)) is not none }
 
   (key, _) = try @invitations.find(it => it.token_hash, token_hash)
-  if not @tests.has((key.0, key.1)) { return none }
+  (founder, test_id, _) = key
+  if not @tests.has((founder, test_id)) { return none }
   key
 }
 

@@ -30,11 +30,20 @@ fn with_deleted_test() -> State {
 }
 
 fn State.answer(edit self, key: TestKey, prospect: Str, basic: plans.Price) {
-  @answers.put((key.0, key.1, prospect), Private(key.1, Limits { basic, standard: 0, premium: 0 }))
+  (founder, test_id) = key
+  @answers.put((founder, test_id, prospect), Private(test_id, Limits {
+    basic,
+    standard: 0,
+    premium: 0,
+  }))
 }
 
 fn State.invite(edit self, key: TestKey, prospect: Str) {
-  @invitations.put((key.0, key.1, prospect), Invitation { name: prospect, token_hash: prospect })
+  (founder, test_id) = key
+  @invitations.put((founder, test_id, prospect), Invitation {
+    name: prospect,
+    token_hash: prospect,
+  })
 }
 
 fn State.allows(self, user_id: Str, make_edit: fn(edit State)) -> Bool {
