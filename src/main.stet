@@ -12,14 +12,16 @@ import server/members
 import server/private_rows
 import server/saved_state
 import ./accounts
-import ./founders
+import ./founders/invitations
+import ./founders/price_tests
+import ./founders/reports
+import ./founders/retries
 import ./join_code { JoinPolicy }
 import ./links
 import ./pages
 import ./privacy
 import ./prospects
 import ./receipt
-import ./retries
 import ./state { database }
 
 // A stored answer can be read only for the founder of its test, once that has closed.
@@ -33,6 +35,8 @@ claim never uses members.sign_up_and_log_in
 claim never uses members.sign_up_with_identity
 claim never uses members.sign_up_as_guest
 
+// A handler passes the stored data to a plain function, which proofs can see into. So put any new
+// logic in such a function, and add it to privacy.stet.
 fn add_routes(edit router: http.Router<Text>) {
   // No route signs anyone up until that same request has passed the check of the join code.
   claim before members.sign_up_by_name(request, _) { JoinPolicy.check(_, request) returned _ }
@@ -54,7 +58,9 @@ fn add_routes(edit router: http.Router<Text>) {
   }
 
   accounts.add_routes(edit router)
-  founders.add_routes(edit router)
+  price_tests.add_routes(edit router)
+  invitations.add_routes(edit router)
+  reports.add_routes(edit router)
   prospects.add_routes(edit router)
   links.add_routes(edit router)
   router.health("/healthz", () => true)

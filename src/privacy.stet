@@ -3,7 +3,9 @@
 import error
 import unicode
 import server/http { Response, SignedIn }
-import ./founders { NewTest, ReportReply, TestReply, TestsReply }
+import ./founders/invitations
+import ./founders/price_tests { NewTest, TestReply, TestsReply }
+import ./founders/reports { ReportReply }
 import ./links
 import ./prospects { Answer, InvitationReply }
 import ./state { Invitation, ProspectKey, State, unseal_alike }
@@ -36,21 +38,21 @@ fn reply_to(edit state: State, caller: SignedIn<Text>, call: Call) -> Outcome {
   match call {
     :sign_in(token_hash) => :signed_in(state.prospect_with_token(token_hash))
     :create(id, new) => {
-      founders.add_test(edit state, caller.id, id, new)
+      price_tests.add_test(edit state, caller.id, id, new)
       :accepted
     }
-    :list => :tests(founders.list_tests(state, caller.id))
-    :show(id) => :one_test(founders.show_test(state, caller.id, id))
-    :delete(id, now) => :response(founders.delete_test(edit state, caller.id, id, now))
+    :list => :tests(price_tests.list_tests(state, caller.id))
+    :show(id) => :one_test(price_tests.show_test(state, caller.id, id))
+    :delete(id, now) => :response(price_tests.delete_test(edit state, caller.id, id, now))
     :invite(id, invitation, wants_new_token, new_id) => {
-      founders.add_invitation(edit state, caller.id, id, invitation, wants_new_token, new_id)
+      invitations.add_invitation(edit state, caller.id, id, invitation, wants_new_token, new_id)
       :accepted
     }
     :close(id) => {
-      founders.close_test(edit state, caller.id, id)
-      :one_test(founders.show_test(state, caller.id, id))
+      price_tests.close_test(edit state, caller.id, id)
+      :one_test(price_tests.show_test(state, caller.id, id))
     }
-    :report(id) => :report(founders.report_on(state, caller, id))
+    :report(id) => :report(reports.report_on(state, caller, id))
     :show_invitation => :invitation(prospects.show_invitation(state, caller.id))
     :open_link(cookies) => :response(links.page_for(state, caller.id, cookies))
     :answer(given) => {
