@@ -8,7 +8,7 @@ import server/http { Created, Reply, Request, Response, SignedIn }
 import server/verbs { Verbs }
 import ../access
 import ../links
-import ../state { database, Invitation, State }
+import ../state { Invitation, State }
 import ../texts { ProspectName }
 import ./retries
 
@@ -22,15 +22,17 @@ data InviteeReply is Json { prospect: Text }
 fn invite(caller: SignedIn<Text>, request: Request, id: Str, invitee: Invitee) -> Response {
   token = auth.new_prefixed_token("invite_")
   invitation = Invitation { name: invitee.prospect, token_hash: codec.hex(token.hash) }
-  kept = database.write(request, caller, (state, tx) => {
-    new_id = tx.new_id()
-    add_invitation(edit state, tx.user_id, id, invitation, invitee.new_token, new_id)
-    retries.keep_nothing()
-  })
+  invited = retries.change_once(
+    request,
+    caller,
+    change: (state, tx) => {
+      new_id = tx.new_id()
+      add_invitation(edit state, tx.user_id, id, invitation, invitee.new_token, new_id)
+    },
+    reply: () => Created(InviteeReply { prospect: invitation.name }).respond(),
+  )
 
-  retries.reply_for(kept, Created(InviteeReply { prospect: invitation.name }).respond())
-    .with_token("token", token)
-    .with_token("link", links.link_for(token))
+  invited.with_token("token", token).with_token("link", links.link_for(token))
 }
 
 // A new token keeps its prospect's id, so that their answer stays and they still count once. Only a

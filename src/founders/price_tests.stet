@@ -2,7 +2,6 @@
 import error
 import json { Json }
 import server/http { Created, Reply, Request, Response, SignedIn }
-import server/saved_state { Tx }
 import server/verbs { Verbs }
 import ../access
 import ../grid { Grid }
@@ -62,18 +61,22 @@ fn NewTest.price_test(self) -> PriceTest {
   }
 }
 
-fn create(caller: SignedIn<Text>, request: Request, new: NewTest) -> Response {
-  lowest = new.grid.price_lists().first()
+// Refuses what the fields' own types can't.
+fn NewTest.check(self) {
+  lowest = @grid.price_lists().first()
   _ = error.check_field("grid", lowest, "must allow basic <= standard <= premium")
-  new.plans.with_defaults().check_names_differ()
-  kept = database.write(request, caller, (state, tx) => {
-    id = tx.new_id()
-    add_test(edit state, tx.user_id, id, new)
-    retries.keep_id(id)
-  })
+  @plans.with_defaults().check_names_differ()
+}
 
-  // A repeat has the same body, so this is the first reply, whatever has become of the test.
-  retries.reply_for(kept, Created(test_reply(retries.id_in(kept), new.price_test())).respond())
+// A repeat has the same body, so it gets the first reply, whatever has become of the test.
+fn create(caller: SignedIn<Text>, request: Request, new: NewTest) -> Response {
+  new.check()
+  retries.create_once(
+    request,
+    caller,
+    add: (state, tx, id) => add_test(edit state, tx.user_id, id, new),
+    reply: id => Created(test_reply(id, new.price_test())).respond(),
+  )
 }
 
 pub fn add_test(edit state: State, founder: Str, id: Str, new: NewTest) {
@@ -115,14 +118,14 @@ pub fn show_test(state: State, founder: Str, id: Str) -> TestReply {
   test_reply(id, access.own_test(state, founder, id))
 }
 
+// A closed test never changes, so a repeat gets the first reply until the test is deleted.
 fn close(caller: SignedIn<Text>, request: Request, id: Str) -> Response {
-  kept = database.write(request, caller, (state, tx) => {
-    close_test(edit state, tx.user_id, id)
-    retries.keep_nothing()
-  })
-
-  // A closed test never changes, so a repeat gets the first reply until the test is deleted.
-  retries.reply_for(kept, http.json_of(200, show_test(database.state(), caller.id, id)))
+  retries.change_once(
+    request,
+    caller,
+    change: (state, tx) => close_test(edit state, tx.user_id, id),
+    reply: () => http.json_of(200, show_test(database.state(), caller.id, id)),
+  )
 }
 
 // Closing a closed test changes nothing.
@@ -140,17 +143,11 @@ pub fn close_test(edit state: State, founder: Str, id: Str) {
 }
 
 fn delete(caller: SignedIn<Text>, request: Request, id: Str) -> Response {
-  database.write(request, caller, (state, tx) => delete_in(edit state, edit tx, id)) catch refusal {
-    if refusal.status is not 429 | 507 or not refusal.had_no_effect() { fail refusal }
-
-    // There may be no room for the idempotency key. Without it, a retry gets 404 and does nothing.
-    database.change(caller, (state, tx) => delete_in(edit state, edit tx, id))
-  }
-}
-
-fn delete_in(edit state: State, edit tx: Tx, id: Str) -> Response {
-  tx.allow_when_full()
-  delete_test(edit state, tx.user_id, id, tx.now)
+  retries.delete_once(
+    request,
+    caller,
+    (state, tx) => delete_test(edit state, tx.user_id, id, tx.now),
+  )
 }
 
 pub fn delete_test(edit state: State, founder: Str, id: Str, now: Moment) -> Response {
