@@ -57,21 +57,14 @@ fn submit(caller: SignedIn<Text>, request: Request, _token: Str, typed: Typed) -
   shown = database.read(request, state => prospects.show_invitation(state, caller.id))
   if shown.status is :closed { return pages.refused(:test_closed) }
 
-  given = answer_in(typed) else return pages.ask_again(shown, typed, :wrong_amount)
+  given = Answer.parse(typed.basic, typed.standard, typed.premium)
+    else return pages.ask_again(shown, typed, :wrong_amount)
   prospects.answer(caller, given) catch failure {
     if failure.status != 507 or not failure.had_no_effect() { fail failure }
     return pages.ask_again(shown, typed, :no_room)
   }
 
-  receipt.attach(pages.saved(shown.title), caller.id, given)
-}
-
-fn answer_in(typed: Typed) -> Answer? {
-  Answer {
-    basic: try amount.parse(typed.basic),
-    standard: try amount.parse(typed.standard),
-    premium: try amount.parse(typed.premium),
-  }
+  receipt.attach(pages.saved(shown.title), caller.id, given, path: prefix)
 }
 
 // The page for any failure at a link, including the library's own refusals.

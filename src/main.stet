@@ -52,7 +52,7 @@ fn add_routes(edit router: http.Router<Text>) {
 
   // A receipt holds just what that request saved for that prospect, and is put on the page that
   // says so.
-  claim before receipt.attach(page, prospect, sent) {
+  claim before receipt.attach(page, prospect, sent, _) {
     any prospects.answer(caller, given) returned _ { caller.id == prospect and given == sent }
       and any pages.saved(_) returned saved { identical(page, saved) }
   }

@@ -12,6 +12,7 @@ import server/http { Request, SignedIn }
 import server/rules
 import server/verbs { Verbs }
 import ./access { InvitedTest }
+import ./amount
 import ./plan_texts { PlanTexts }
 import ./plans { Limits, Price }
 import ./state { database, State, Status }
@@ -74,6 +75,15 @@ pub fn show_invitation(state: State, prospect: Str) -> InvitationReply {
 
 // This isn't Limits, which has no JSON form so that no reply can hold one.
 pub data Answer is Json { basic: Price, standard: Price, premium: Price }
+
+// Reads the texts in a form's boxes, or in a receipt. Returns none unless all three are amounts.
+pub fn Answer.parse(basic: Str, standard: Str, premium: Str) -> Answer? {
+  Answer {
+    basic: try amount.parse(basic),
+    standard: try amount.parse(standard),
+    premium: try amount.parse(premium),
+  }
+}
 
 // This doesn't use `database.write`, which remembers idempotency keys: a founder could then try a
 // key to learn that someone had answered with it.

@@ -31,11 +31,7 @@ fn decode(prospect: Str, value: Str) -> Answer? {
 
   (basic, after_basic) = amounts.cut(':')
   (standard, premium) = (try after_basic).cut(':')
-  Answer {
-    basic: try amount.parse(basic),
-    standard: try amount.parse(standard),
-    premium: try amount.parse(try premium),
-  }
+  Answer.parse(basic, standard, try premium)
 }
 
 pub proof fn receipt_reads_back(prospect: Str, sent: Answer) {
@@ -56,9 +52,10 @@ pub fn find(prospect: Str, cookies: [u8]) -> Answer? {
   decode(prospect, try value.utf8())
 }
 
-// Lax lets the cookie come back with a click in a mail on another site.
-pub fn attach(take page: Response, prospect: Str, sent: Answer) -> Response {
-  attributes = "Max-Age={lifetime.seconds()}; Path=/answer/; HttpOnly; SameSite=Lax"
+// The browser sends it back only to addresses under `path`. Lax lets it come with a click in a mail
+// on another site.
+pub fn attach(take page: Response, prospect: Str, sent: Answer, path: Str) -> Response {
+  attributes = "Max-Age={lifetime.seconds()}; Path={path}; HttpOnly; SameSite=Lax"
   http.any_cookie(page, cookie_name(prospect), encode(prospect, sent), attributes)
 }
 
