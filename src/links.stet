@@ -55,7 +55,7 @@ fn submit(caller: SignedIn<Text>, request: Request, _token: Str, typed: Typed) -
   }
 
   shown = database.read(request, state => prospects.show_invitation(state, caller.id))
-  if shown.status is :closed { return pages.refused(:test_closed) }
+  if shown.status is :closed { return pages.form_refused(:test_closed) }
 
   given = Answer.parse(typed.basic, typed.standard, typed.premium)
     else return pages.ask_again(shown, typed, :wrong_amount)
@@ -71,17 +71,17 @@ fn submit(caller: SignedIn<Text>, request: Request, _token: Str, typed: Typed) -
 pub fn error_page(request: Request, failure: error.Error) -> Response {
   if request.method != "POST" {
     return match failure.status {
-      400 | 401 | 404 => pages.dead_link()  // A path that can't be decoded gets 400.
-      else => pages.unavailable(failure.status)
+      400 | 401 | 404 => pages.link_dead()  // A path that can't be decoded gets 400.
+      else => pages.link_unavailable(failure.status)
     }
   }
 
-  if not failure.had_no_effect() { return pages.unconfirmed(failure.status) }
+  if not failure.had_no_effect() { return pages.form_unconfirmed(failure.status) }
   match failure.status {
-    400 | 413 => pages.refused(:unreadable)
-    401 | 404 => pages.refused(:link_ended)
-    409 if failure.client_code() == "test_closed" => pages.refused(:test_closed)
-    507 => pages.refused(:no_room)
-    else => pages.failed(failure.status)
+    400 | 413 => pages.form_refused(:unreadable)
+    401 | 404 => pages.form_refused(:link_ended)
+    409 if failure.client_code() == "test_closed" => pages.form_refused(:test_closed)
+    507 => pages.form_refused(:no_room)
+    else => pages.form_failed(failure.status)
   }
 }

@@ -90,7 +90,7 @@ const few_answers_warning = "If few people answer, or the founders send answers 
   + "the report can show roughly what you entered."
 
 const shared_browser_warning =
-  "This browser remembers your amounts, " + "and shows them to anyone who opens your link in it."
+  "This browser remembers your amounts, and shows them to anyone who opens your link in it."
 
 // The form posts to its own address, so each tab answers for its own link.
 fn form(shown: InvitationReply, typed: Typed, wrong: [Plan], note: Str = "") -> Html {
@@ -111,6 +111,8 @@ fn form(shown: InvitationReply, typed: Typed, wrong: [Plan], note: Str = "") -> 
     </form>
     """
 }
+
+// The pages that opening a link shows
 
 const empty_boxes = Typed { basic: "", standard: "", premium: "" }
 
@@ -135,6 +137,24 @@ pub fn question(shown: InvitationReply, earlier: Answer?) -> Response {
     none => form(shown, empty_boxes, [])
   })
 }
+
+pub fn closed(title: Str) -> Response {
+  document(200, title, """
+    <div class="card"><h2>This test has closed</h2><p>It takes no more answers.</p></div>
+    """)
+}
+
+const ask_for_link = "Check that you have the whole link, or ask whoever sent it for a new one."
+
+pub fn link_dead() -> Response {
+  document(404, "This link doesn't work", "<p class='card'>{ask_for_link}</p>")
+}
+
+pub fn link_unavailable(status: u16) -> Response {
+  document(status, "Something went wrong", "<p class='card'>Please open your link again later.</p>")
+}
+
+// The pages that follow a form
 
 // This is the reply to the form itself. If it had an address, anyone could make a page say it.
 pub fn saved(title: Str) -> Response {
@@ -170,36 +190,22 @@ pub fn ask_again(shown: InvitationReply, typed: Typed, refusal: Refusal) -> Resp
 // The title of a page that shows nothing of any test.
 const service_name = "Sealed Price Test"
 
-pub fn refused(refusal: Refusal) -> Response {
+pub fn form_refused(refusal: Refusal) -> Response {
   document(refusal.status, service_name, not_saved_notice(refusal.why))
 }
 
-pub fn failed(status: u16) -> Response {
+// Nothing was saved, for a reason that isn't a Refusal.
+pub fn form_failed(status: u16) -> Response {
   why = "The server couldn't take it. Try again later, or tell whoever sent you the link."
   document(status, service_name, not_saved_notice(why))
 }
 
-pub fn unconfirmed(status: u16) -> Response {
+// A fault left it unknown whether the answer was saved.
+pub fn form_unconfirmed(status: u16) -> Response {
   document(status, service_name, """
     <div class="card bad" role="alert">
       <h2>We couldn't confirm your answer</h2>
       <p>The server had a fault while saving it. Please open your link and answer again.</p>
     </div>
     """)
-}
-
-pub fn closed(title: Str) -> Response {
-  document(200, title, """
-    <div class="card"><h2>This test has closed</h2><p>It takes no more answers.</p></div>
-    """)
-}
-
-const ask_for_link = "Check that you have the whole link, or ask whoever sent it for a new one."
-
-pub fn dead_link() -> Response {
-  document(404, "This link doesn't work", "<p class='card'>{ask_for_link}</p>")
-}
-
-pub fn unavailable(status: u16) -> Response {
-  document(status, "Something went wrong", "<p class='card'>Please open your link again later.</p>")
 }
