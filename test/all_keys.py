@@ -2,26 +2,30 @@
 """Has one account use all 30,000 of its idempotency keys."""
 from uuid import uuid4
 
-from client import call, call_all, megabytes_on_disk, ok, sign_up, start
+from helpers.client import call, call_all, ok, sign_up
+from helpers.samples import ONE_LIST_TEST
+from helpers.server import Server, megabytes_on_disk
 
-NEW_TEST = {"title": "Acme", "grid": {"basic": [10], "standard": [30], "premium": [50]}}
+MAX_KEYS = 30_000
+MAX_TESTS = 100
 
-server = start(STET_MEMORY="64M")
-try:
+with Server(STET_MEMORY="64M"):
     ann = sign_up("ann")
-    first = ok("POST", "/tests", ann, NEW_TEST, key="first")
+    first = ok("POST", "/tests", ann, ONE_LIST_TEST, key="first")
 
-    # A creation's key is the largest, since it keeps an id.
-    for count in [99] * 303 + [2]:
+    # A creation's key is the largest, since it keeps an id. The first test stays, so each
+    # round creates as many more as the account may have, and deletes them.
+    keys_left = MAX_KEYS - 1
+    while keys_left:
+        count = min(keys_left, MAX_TESTS - 1)
+        keys_left -= count
         keys = (uuid4().hex for _ in range(count))
-        created = list(call_all(("POST", "/tests", ann, NEW_TEST, key) for key in keys))
+        created = list(call_all(("POST", "/tests", ann, ONE_LIST_TEST, key) for key in keys))
         deleted = call_all(("DELETE", f"/tests/{body['id']}", ann) for _, body in created)
         assert {status for status, _ in deleted} == {204}
 
-    assert call("POST", "/tests", ann, NEW_TEST, key="one too many")[0] == 429
-    assert ok("POST", "/tests", ann, NEW_TEST, key="first") == first
+    assert call("POST", "/tests", ann, ONE_LIST_TEST, key="one too many")[0] == 429
+    assert ok("POST", "/tests", ann, ONE_LIST_TEST, key="first") == first
     assert call("DELETE", f"/tests/{first['id']}", ann, key="one too many")[0] == 204
-    ok("POST", "/tests", sign_up("bo"), NEW_TEST, key="k")
+    ok("POST", "/tests", sign_up("bo"), ONE_LIST_TEST, key="k")
     assert megabytes_on_disk() < 100, megabytes_on_disk()
-finally:
-    server.kill()

@@ -5,49 +5,42 @@ kept their prospects' tokens still can't tell who has answered.
 import itertools
 from concurrent.futures import ThreadPoolExecutor
 
-from client import call, ok, page, start
+from helpers.client import answer, call, create_test, invite, page, sign_up
+from helpers.samples import COSTLY_NAME
+from helpers.server import Server
 
-GRID = {"basic": [10], "standard": [30], "premium": [50]}
-LONG_NAME = "\U0001d160" * 190  # Each of these notes takes 12 bytes in the index of names.
-
-
-def invite(path, name):
-    return call("POST", f"{path}/invitations", founder, {"prospect": name})
+LIMITS = (18, 25, 55)
 
 
-def answer(token):
-    return call("PUT", "/invitation/answer", token, {"basic": 18, "standard": 25, "premium": 55})
-
-
-def fill_memory():
-    """Invites prospects until there's no room for another, and returns their tokens."""
+def fill_memory(pool, invitations):
+    """Sends these requests until there's no room for another, and returns their tokens."""
     tokens = []
     while True:
-        batch = itertools.islice(spare_invitations, 64)
-        replies = list(pool.map(lambda invitation: invite(*invitation), batch))
+        batch = itertools.islice(invitations, 64)
+        replies = list(pool.map(lambda request: call(*request), batch))
         assert replies, "the founder's quota ran out before the memory did"
         tokens += [body["token"] for status, body in replies if status == 201]
         if all(status == 507 for status, _ in replies):
             return tokens
 
 
-server = start(STET_MEMORY="64M")
-try:
-    founder = ok("POST", "/join", None, {"name": "ann", "password": "a long password"})["token"]
-    paths = [
-        "/tests/" + ok("POST", "/tests", founder, {"title": "Acme", "grid": GRID})["id"]
-        for _ in range(4)
-    ]
-    answered, silent = (invite(paths[0], name)[1]["token"] for name in ["pat", "quinn"])
-    assert answer(answered)[0] == 204
+with Server(STET_MEMORY="64M"):
+    founder = sign_up("ann")
+    paths = [create_test(founder) for _ in range(4)]
+    answered, silent = (invite(founder, paths[0], name)["token"] for name in ["pat", "quinn"])
+    assert answer(answered, *LIMITS)[0] == 204
 
-    spare_invitations = ((path, f"{LONG_NAME}{n}") for path in paths for n in range(4_990))
+    invitations = (
+        ("POST", f"{path}/invitations", founder, {"prospect": f"{COSTLY_NAME}{number}"})
+        for path in paths
+        for number in range(4_990)
+    )
     with ThreadPoolExecutor(8) as pool:
         # If answers could draw on the store's reserve, these would use it up.
-        list(pool.map(answer, fill_memory()))
-        fill_memory()
+        list(pool.map(lambda token: answer(token, *LIMITS), fill_memory(pool, invitations)))
+        fill_memory(pool, invitations)
 
-    as_answered, as_silent = answer(answered), answer(silent)
+    as_answered, as_silent = answer(answered, *LIMITS), answer(silent, *LIMITS)
     assert as_answered == as_silent, (as_answered, as_silent)
     assert as_silent[0] == 507, as_silent
 
@@ -57,5 +50,3 @@ try:
     )
     assert as_answered == as_silent, (as_answered, as_silent)
     assert "Your answer wasn't saved" in as_silent[1] and "no room" in as_silent[1], as_silent
-finally:
-    server.kill()

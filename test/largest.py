@@ -8,10 +8,12 @@ import random
 import time
 from collections import Counter
 from concurrent.futures import ThreadPoolExecutor
+from functools import partial
 
-from client import call, ok, start
+from helpers.client import answer_request, call, create_test, invite, ok, sign_up
+from helpers.samples import PLANS
+from helpers.server import Server
 
-PLANS = ["basic", "standard", "premium"]
 PROSPECTS = 5_000
 TOP = 100_000_000  # The highest price, in cents.
 
@@ -31,19 +33,18 @@ def revenue(prices):
     return sum(prices[t] for limits in ANSWERS if (t := choice(limits, prices)) is not None)
 
 
-def invite_and_answer(number):
-    token = ok("POST", f"{path}/invitations", founder, {"prospect": f"prospect {number}"})["token"]
-    ok("PUT", "/invitation/answer", token, {p: c / 100 for p, c in zip(PLANS, ANSWERS[number])})
+def invite_and_answer(founder, path, number):
+    token = invite(founder, path, f"prospect {number}")["token"]
+    ok(*answer_request(token, *(cents / 100 for cents in ANSWERS[number])))
 
 
-server = start()
-try:
-    founder = ok("POST", "/join", None, {"name": "ann", "password": "a long password"})["token"]
+with Server() as server:
+    founder = sign_up("ann")
     grid = {plan: [cents / 100 for cents in tier] for plan, tier in zip(PLANS, GRID)}
     new_test = {"title": "€" * 200, "description": "𝄞" * 4_000, "grid": grid}
-    path = "/tests/" + ok("POST", "/tests", founder, new_test)["id"]
+    path = create_test(founder, new_test)
     with ThreadPoolExecutor(16) as pool:
-        list(pool.map(invite_and_answer, range(PROSPECTS)))
+        list(pool.map(partial(invite_and_answer, founder, path), range(PROSPECTS)))
     assert call("POST", f"{path}/invitations", founder, {"prospect": "one too many"})[0] == 409
 
     # A full test still knows its names, and gives them new tokens.
@@ -72,13 +73,8 @@ try:
     stability = report["best"]["stability"]
     assert stability["revenue_low"] == stability["revenue_high"] == report["best"]["revenue"]
 
-    server.kill()
-    server.wait()
-    server = start()
+    server.restart()
     assert ok("GET", f"{path}/report", founder) == report
     ok("DELETE", path, founder)
 
-    server.terminate()
-    assert server.wait(30) == 0, "the server didn't stop cleanly"
-finally:
-    server.kill()
+    assert server.stop() == 0, "the server didn't stop cleanly"

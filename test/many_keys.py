@@ -5,10 +5,9 @@ import time
 from collections import Counter
 from uuid import uuid4
 
-from client import call_all, megabytes_on_disk, ok, sign_up, start
-from longest import GRID, TEXTS
-
-NEW_TEST = TEXTS | {"grid": GRID}
+from helpers.client import call_all, ok, sign_up
+from helpers.samples import LONGEST_TEST
+from helpers.server import Server, megabytes_on_disk
 
 
 def under_new_keys(founder, status, requests):
@@ -20,18 +19,18 @@ def under_new_keys(founder, status, requests):
 
 
 def close_again_and_again(founder):
-    [id] = under_new_keys(founder, 201, [("POST", "/tests", NEW_TEST)])
+    [id] = under_new_keys(founder, 201, [("POST", "/tests", LONGEST_TEST)])
     under_new_keys(founder, 200, [("POST", f"/tests/{id}/close", None)] * 20_000)
 
 
 def create_and_delete(founder):
     for _ in range(100):
-        ids = under_new_keys(founder, 201, [("POST", "/tests", NEW_TEST)] * 100)
+        ids = under_new_keys(founder, 201, [("POST", "/tests", LONGEST_TEST)] * 100)
         under_new_keys(founder, 204, (("DELETE", f"/tests/{id}", None) for id in ids))
 
 
 def use_whole_quota(founder):
-    ids = under_new_keys(founder, 201, [("POST", "/tests", NEW_TEST)] * 100)
+    ids = under_new_keys(founder, 201, [("POST", "/tests", LONGEST_TEST)] * 100)
     invitations = (
         ("POST", f"/tests/{id}/invitations", {"prospect": f"prospect{number}@example.com"})
         for id in ids
@@ -41,13 +40,9 @@ def use_whole_quota(founder):
 
 
 for work in [close_again_and_again, create_and_delete, use_whole_quota]:
-    server = start()
-    try:
+    with Server():
         work(sign_up("ann"))
-        ok("POST", "/tests", sign_up("bo"), NEW_TEST, key="k")
+        ok("POST", "/tests", sign_up("bo"), LONGEST_TEST, key="k")
         time.sleep(5)  # The store may be rewriting its files.
         assert megabytes_on_disk() < 100, (work.__name__, megabytes_on_disk())
-    finally:
-        server.kill()
-        server.wait()
     shutil.rmtree("data")

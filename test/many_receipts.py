@@ -1,20 +1,17 @@
 #!/usr/bin/env python3
-"""Answers 400 invitations from one cookie jar, and comes back once it and the server have restarted.
+"""Answers 400 invitations from one cookie jar, and comes back after it and the server restart.
 
 With the longest amounts, that many cookies nearly fill the 32 KB that a request's headers may take.
 """
 import http.client
-import os
 import re
 from http.cookiejar import MozillaCookieJar
 from urllib.parse import urlencode
 from urllib.request import HTTPCookieProcessor, ProxyHandler, build_opener
 
-from client import ok, start
-
-PLANS = ["basic", "standard", "premium"]
-GRID = {"basic": [10], "standard": [30], "premium": [50]}
-PORT = int(os.environ["PORT"])
+from helpers.client import PORT, create_test, invite, sign_up
+from helpers.samples import PLANS
+from helpers.server import Server
 
 jar = MozillaCookieJar("cookies.txt")
 browser = build_opener(ProxyHandler({}), HTTPCookieProcessor(jar))
@@ -30,21 +27,18 @@ def boxes(html):
     return re.findall(r'<input [^>]*value="([^"]*)"', html)
 
 
-server = start()
-try:
-    founder = ok("POST", "/join", None, {"name": "ann", "password": "a long password"})["token"]
-    test = ok("POST", "/tests", founder, {"title": "Acme", "grid": GRID})
+with Server() as server:
+    founder = sign_up("ann")
+    path = create_test(founder)
     sent = {}
     for n in range(400):
-        link = ok("POST", f"/tests/{test['id']}/invitations", founder, {"prospect": str(n)})["link"]
+        link = invite(founder, path, str(n))["link"]
         sent[link] = ["1000000.00", f"{999_999 - n}.05", "1000000.00"]
         assert "Your answer is saved" in visit(link, sent[link])
 
     jar.save()  # This leaves out any cookie that ends when the browser quits.
     jar.revert()
-    server.kill()
-    server.wait()
-    server = start()
+    server.restart()
     for link, amounts in sent.items():
         assert boxes(visit(link)) == amounts, amounts
 
@@ -56,5 +50,3 @@ try:
         connection.putheader("Cookie", line)
     connection.endheaders()
     assert boxes(connection.getresponse().read().decode()) == amounts
-finally:
-    server.kill()
